@@ -1,0 +1,15 @@
+// When a hunt runs. The game counts in whole days, since the vans call once a day.
+
+pub const last_day = 30
+
+// A hunt's day is a real one, unless the organizer shortens it for a rehearsal.
+pub type DaySeconds = Int where 1 <= it <= 86_400
+
+pub data Schedule { starts: Moment, day_seconds: DaySeconds }
+
+// When the vans call on that day. A loan may be due after the hunt's last day.
+pub fn Schedule.start_of(self, day: Int) -> Moment {
+  @starts + Duration.from_seconds(@day_seconds) * (day - 1)
+}
+
+pub fn Schedule.ends(self) -> Moment { @start_of(last_day + 1) }

@@ -1,0 +1,34 @@
+// The routes that set up a hunt and say what it is.
+import error
+import json { Json }
+import server/http { Created, Reply, Request, Response, Staff }
+import server/verbs { Verbs }
+import ./calendar { DaySeconds, Schedule }
+import ./state { database, Hunt, Name }
+
+pub fn add_routes(edit router: http.Router<Text>) { router.write("POST /hunts", create) }
+
+data HuntView is Json { id: Text, name: Text, starts: Moment, ends: Moment, day_seconds: Int }
+
+fn view(id: Str, hunt: Hunt) -> HuntView {
+  Schedule { starts, day_seconds } = hunt.schedule
+  HuntView { id, name: hunt.name, starts, ends: hunt.schedule.ends(), day_seconds }
+}
+
+data NewHunt is Json { name: Name, starts: Moment? = none, day_seconds: DaySeconds = 86_400 }
+
+// RFC 3339 can't write a later year than 9999, and the hunt's dates have to fit in a reply.
+const latest_start = Moment.from_seconds(253_370_764_800)  // 9999-01-01
+
+fn create(organizer: Staff<Text>, request: Request, new: NewHunt) -> Response {
+  database.write(request, organizer, (state, tx) => {
+    starts: Moment = new.starts else tx.now
+    error.check(starts >= tx.now, "A hunt can't start in the past.", code: "bad_start")
+    error.check(starts < latest_start, "That start is too far off.", code: "bad_start")
+
+    id = tx.new_id()
+    hunt = Hunt { name: new.name, schedule: Schedule { starts, day_seconds: new.day_seconds } }
+    state.hunts.insert(id, hunt)
+    Created(view(id, hunt)).respond()
+  })
+}

@@ -1,0 +1,27 @@
+import server/scenarios
+import ./scenes { organizer, sign_up, with_server }
+
+with scenarios
+
+test "an organizer sets up a hunt of thirty days" {
+  with_server(() => {
+    hunt = organizer().post("/hunts", `{"name":"April","starts":"2027-04-01T09:00:00Z"}`)
+    expect hunt.status() == 201
+    expect hunt.text_at("ends") == "2027-05-01T09:00:00.000Z"
+    expect sign_up("ann").post("/hunts", `{"name":"Mine"}`).status() == 403
+  })
+}
+
+test "a hunt needs a name, a start that's still to come, and days that last" {
+  with_server(() => {
+    olga = organizer()
+    for body in [
+      `{"name":" "}`,
+      `{"name":"Past","starts":"2027-02-01T09:00:00Z"}`,
+      `{"name":"Far","starts":"9999-12-31T09:00:00Z"}`,
+      `{"name":"Instant","day_seconds":0}`,
+    ] {
+      expect olga.post("/hunts", body).status() == 400
+    }
+  })
+}

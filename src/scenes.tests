@@ -1,0 +1,18 @@
+// What the scenario tests share. They run the real server on a simulated network, disk and clock.
+import server/scenarios { TestClient, anonymous, as_user }
+import ./main
+
+pub fn with_server(scene: fn()) {
+  settings = ["ORGANIZER_NAME=olga", "ORGANIZER_PASSWORD=olga password"]
+  scenarios.run(main.main, settings: settings, scene)
+}
+
+fn enter(path: Str, name: Str) -> TestClient {
+  as_user(name).with_login(anonymous().post(path, "name={name}&password={name}+password", :form))
+}
+
+pub fn sign_up(name: Str) -> TestClient { enter("/join", name) }
+
+pub fn log_in(name: Str) -> TestClient { enter("/login", name) }
+
+pub fn organizer() -> TestClient { log_in("olga") }

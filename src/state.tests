@@ -1,0 +1,25 @@
+// These tests break each rule in `State.rules` on purpose. The routes never do, so nothing else
+// would notice if a rule were weakened or removed.
+
+fn hunt_named(name: Name) -> Hunt {
+  Hunt { name, schedule: Schedule { starts: Moment.epoch(), day_seconds: 60 } }
+}
+
+// Whether the rules let that member make this edit to a small game. Olga is the organizer.
+fn is_allowed(member: Str, make_edit: fn(edit State)) -> Bool {
+  var before = State {}
+  before.hunts.insert("march", hunt_named("March"))
+
+  role = if member == "olga" { organizer_role } else { 0 }
+  var after = copy before, tx = saved_state.fake_tx(member, Moment.epoch(), role)
+  make_edit(edit after)
+  saved_state.run_rules(before, after, edit tx)
+  tx.broken_rule is none
+}
+
+test "an organizer adds a hunt, and it never changes" {
+  expect is_allowed("olga", state => state.hunts.insert("april", hunt_named("April")))
+  expect not is_allowed("ann", state => state.hunts.insert("april", hunt_named("April")))
+  expect not is_allowed("olga", state => state.hunts.put("march", hunt_named("April")))
+  expect not is_allowed("olga", state => state.hunts.remove("march"))
+}
