@@ -2,6 +2,9 @@
 
 pub const last_day = 30
 
+pub type Day = Int where 1 <= it <= last_day
+pub type Phase = upcoming | running(Day) | over
+
 // A hunt's day is a real one, unless the organizer shortens it for a rehearsal.
 pub type DaySeconds = Int where 1 <= it <= 86_400
 
@@ -13,3 +16,9 @@ pub fn Schedule.start_of(self, day: Int) -> Moment {
 }
 
 pub fn Schedule.ends(self) -> Moment { @start_of(last_day + 1) }
+
+pub fn Schedule.phase_at(self, now: Moment) -> Phase {
+  if now < @starts { return :upcoming }
+  day = Day.of((now - @starts).seconds() / @day_seconds + 1) else return :over
+  :running(day)
+}

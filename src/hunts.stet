@@ -1,18 +1,38 @@
 // The routes that set up a hunt and say what it is.
 import error
 import json { Json }
-import server/http { Created, Reply, Request, Response, Staff }
+import server/http { Created, Reply, Request, Response, SignedIn, Staff }
 import server/verbs { Verbs }
 import ./calendar { DaySeconds, Schedule }
 import ./state { database, Hunt, Name }
 
-pub fn add_routes(edit router: http.Router<Text>) { router.write("POST /hunts", create) }
+pub fn add_routes(edit router: http.Router<Text>) {
+  router.write("POST /hunts", create)
+  router.read("GET /hunts", list)
+  router.read("GET /hunts/:hunt", show)
+}
 
-data HuntView is Json { id: Text, name: Text, starts: Moment, ends: Moment, day_seconds: Int }
+data HuntView is Json {
+  id: Text,
+  name: Text,
+  starts: Moment,
+  ends: Moment,
+  day_seconds: Int,
+  status: Status,
+  day: Int?,
+}
 
-fn view(id: Str, hunt: Hunt) -> HuntView {
+type Status = upcoming | running | over
+
+fn view(id: Str, hunt: Hunt, now: Moment) -> HuntView {
   Schedule { starts, day_seconds } = hunt.schedule
-  HuntView { id, name: hunt.name, starts, ends: hunt.schedule.ends(), day_seconds }
+  (status, day): (Status, Int?) = match hunt.schedule.phase_at(now) {
+    :upcoming => (:upcoming, none)
+    :running(today) => (:running, some(today))
+    :over => (:over, none)
+  }
+
+  HuntView { id, name: hunt.name, starts, ends: hunt.schedule.ends(), day_seconds, status, day }
 }
 
 data NewHunt is Json { name: Name, starts: Moment? = none, day_seconds: DaySeconds = 86_400 }
@@ -29,6 +49,22 @@ fn create(organizer: Staff<Text>, request: Request, new: NewHunt) -> Response {
     id = tx.new_id()
     hunt = Hunt { name: new.name, schedule: Schedule { starts, day_seconds: new.day_seconds } }
     state.hunts.insert(id, hunt)
-    Created(view(id, hunt)).respond()
+    Created(view(id, hunt, tx.now)).respond()
   })
+}
+
+data Wanted is http.Query { from: Text = "" }
+data HuntList is Json { hunts: List<HuntView>, next: Text? }
+
+fn list(_: SignedIn<Text>, request: Request, wanted: Wanted) -> HuntList {
+  now = Clock.now()
+  database.read(request, state => {
+    page = state.hunts.all().reversed().page(wanted.from, 50, (id, hunt) => view(id, hunt, now))
+    HuntList { hunts: page.items, next: page.next }
+  })
+}
+
+fn show(_: SignedIn<Text>, request: Request, hunt: Str) -> HuntView {
+  now = Clock.now()
+  database.read(request, state => view(hunt, error.found(state.hunts.get(hunt)), now))
 }

@@ -1,4 +1,4 @@
-import server/scenarios
+import server/scenarios { move_clock }
 import ./scenes { organizer, sign_up, with_server }
 
 with scenarios
@@ -23,5 +23,21 @@ test "a hunt needs a name, a start that's still to come, and days that last" {
     ] {
       expect olga.post("/hunts", body).status() == 400
     }
+  })
+}
+
+test "a hunt is upcoming, then runs, and then is over" {
+  with_server(() => {
+    body = `{"name":"Rehearsal","starts":"2027-03-01T10:00:00Z","day_seconds":3600}`
+    path = "/hunts/{organizer().post("/hunts", body).text_at("id")}"
+    ann = sign_up("ann")
+    expect ann.get("/hunts").text_at("hunts.0.status") == "upcoming"
+
+    move_clock(3h)
+    expect ann.get(path).text_at("status") == "running" and ann.get(path).int_at("day") == 3
+
+    move_clock(28h)
+    expect ann.get(path).text_at("status") == "over"
+    expect ann.get("/hunts/nothing").status() == 404
   })
 }
