@@ -12,10 +12,12 @@ import server/saved_state
 import ./accounts
 import ./hunts
 import ./state { database, organizer_role }
+import ./teams
 
 fn add_routes(edit router: http.Router<Text>) {
   accounts.add_routes(edit router)
   hunts.add_routes(edit router)
+  teams.add_routes(edit router)
   router.health("/healthz", () => true)
 }
 

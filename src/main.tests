@@ -2,29 +2,36 @@
 import server/access_test { Customer }
 import server/request_search
 import server/scenarios { day, wait }
-import ./scenes { organizer, sign_up, with_server }
+import ./scenes { Game, sign_up, with_hunt }
 
+// A customer is a team here, and all of them play in the same hunt.
 fn set_up_customer(name: Str) -> Customer {
-  (player, olga) = (sign_up(name), organizer())
-  _ = olga.post("/hunts", `{"name":"March"}`)
-  Customer { people: [player], staff: [olga], staff_only: ["POST /hunts"] }
+  game = Game.current()
+  team = game.add_team(name)
+  spare = sign_up("{name}2")
+  spare_place = "{game.path}/teams/{team.id}/players/{name}2"
+  _ = game.olga.put(spare_place, "")
+
+  Customer {
+    people: [team.client],
+    staff: [game.olga],
+    staff_only: ["POST /hunts", "/hunts/:hunt/teams/*"],
+    leavers: [(spare, game.olga.new_request("DELETE", spare_place, ""))],
+  }
 }
 
 test "each route keeps teams apart" with scenarios {
   set_time_limit(5m)
-  access_test.run(with_server, set_up_customer, [
-    :shared("GET /hunts"),
-    :shared("GET /hunts/:hunt"),
-  ])
+  access_test.run(with_hunt, set_up_customer, [:shared("GET /hunts"), :shared("GET /hunts/:hunt")])
 }
 
 // This fails if a generated request breaks a rule in state.stet, causes a panic or gets a 500.
 test "no sequence of requests breaks a rule" (seed: request_search.Seed) with scenarios {
-  request_search.run(with_server, seed, set_up_customer)
+  request_search.run(with_hunt, seed, set_up_customer)
 }
 
 test "an old session needs the password to delete the account" with scenarios {
-  with_server(() => {
+  with_hunt(() => {
     ann = sign_up("ann")
     wait(day)
     expect ann.delete("/me").status() == 403

@@ -1,5 +1,6 @@
 // What the scenario tests share. They run the real server on a simulated network, disk and clock.
-import server/scenarios { TestClient, anonymous, as_user }
+import json
+import server/scenarios { Reply, TestClient, anonymous, as_user }
 import ./main
 
 pub fn with_server(scene: fn()) {
@@ -16,3 +17,32 @@ pub fn sign_up(name: Str) -> TestClient { enter("/join", name) }
 pub fn log_in(name: Str) -> TestClient { enter("/login", name) }
 
 pub fn organizer() -> TestClient { log_in("olga") }
+
+// A hunt that has begun.
+pub data Game { olga: TestClient, path: Text }
+
+// A team's first player, whose paths are those under the hunt's own.
+pub data Side { id: Text, client: TestClient, hunt_path: Text }
+
+pub fn with_hunt(scene: fn()) {
+  with_server(() => {
+    expect organizer().post("/hunts", `{"name":"March"}`).status() == 201
+    scene()
+  })
+}
+
+// The hunt that `with_hunt` set up.
+pub fn Game.current() -> Game {
+  olga = organizer()
+  Game { olga, path: "/hunts/{olga.get("/hunts").text_at("hunts.0.id")}" }
+}
+
+pub fn Game.add_team(self, name: Str, branch: Str = "alderwick") -> Side {
+  client = sign_up(name)
+  team = json.object().put("name", "Team {name}").put("branch", branch).finish()
+  id = @olga.post("{@path}/teams", team).text_at("id")
+  expect @olga.put("{@path}/teams/{id}/players/{name}", "").status() == 204
+  Side { id, client, hunt_path: @path }
+}
+
+pub fn Side.get(self, path: Str) -> Reply { @client.get("{@hunt_path}{path}") }

@@ -1,6 +1,8 @@
 // The stored data, and the rules that every change to it follows.
+import unicode
 import server/saved_state { Tx }
 import server/store
+import ./branches { Branch }
 import ./calendar { Schedule }
 
 pub const organizer_role = 1
@@ -9,20 +11,60 @@ pub type Name = Text where 1 <= it.size <= 200 and not it.is_blank()
 
 pub data Hunt { name: Name, schedule: Schedule }
 
-pub type State { pub hunts: store.Table<Text, Hunt> = store.Table() }
+pub data Team { name: Name, branch: Branch }
+
+pub data TeamIndexes { name: store.Index<(Text, Text)> }
+
+pub TeamIndexes is store.Indexes<(Text, Text), Team> {
+  fn add_keys(edit self, key: (Text, Text), team: Team) {
+    @name.add_unique((key.0, unicode.name_key(team.name)))
+  }
+}
+
+pub data PlayerIndexes { team: store.Index<Text> }
+
+pub PlayerIndexes is store.Indexes<(Text, Text), Text> {
+  fn add_keys(edit self, _key: (Text, Text), team_id: Text) { @team.add(team_id) }
+}
+
+pub type State {
+  pub hunts: store.Table<Text, Hunt> = store.Table(),
+  // By hunt and team.
+  pub teams: store.Table<(Text, Text), Team, store.InMemory, TeamIndexes> = store.Table(),
+  // The id of a member's team, by member and hunt.
+  pub players: store.Table<(Text, Text), Text, store.InMemory, PlayerIndexes> = store.Table(),
+}
+
 pub State is store.Tables
 
 pub const database = saved_state.Database<State>.new()
+
+// Takes someone who closed their account off their teams. What they did there stays the team's.
+pub fn State.remove_member(edit self, edit tx: Tx, _member_id: Str) {
+  _ = @players.remove_range(:under(tx.user_id))
+}
 
 pub State is saved_state.Stored {
   keeps_members = true
 
   fn rules(before: State, after: State, edit tx: Tx) {
     // A new table won't compile until it's listed here. Give it a rule, or write `name: _`.
-    State { hunts } = after
+    State { hunts, teams, players } = after
     is_organizer = tx.role >= organizer_role
 
     hunts_are_fixed = hunts.all_changes(before.hunts, (_, was, _) => was is none and is_organizer)
     tx.guard_rule("an organizer adds a hunt, and it never changes", hunts_are_fixed)
+
+    teams_stay = teams.all_changes(before.teams, (_, was, now) => {
+      now is not none and (was is not none or is_organizer)
+    })
+
+    tx.guard_rule("an organizer adds a team, and it's never removed", teams_stay)
+
+    organizer_picks_players = players.all_changes(before.players, ((member_id, _), _, team_id) => {
+      is_organizer or (team_id is none and member_id == tx.user_id)
+    })
+
+    tx.guard_rule("only an organizer picks a team's players", organizer_picks_players)
   }
 }

@@ -5,10 +5,16 @@ fn hunt_named(name: Name) -> Hunt {
   Hunt { name, schedule: Schedule { starts: Moment.epoch(), day_seconds: 60 } }
 }
 
+fn team_named(name: Name) -> Team { Team { name, branch: :corrin } }
+
 // Whether the rules let that member make this edit to a small game. Olga is the organizer.
 fn is_allowed(member: Str, make_edit: fn(edit State)) -> Bool {
   var before = State {}
   before.hunts.insert("march", hunt_named("March"))
+  before.teams.insert(("march", "owls"), team_named("Owls"))
+  before.teams.insert(("march", "moths"), team_named("Moths"))
+  before.players.insert(("ann", "march"), "owls")
+  before.players.insert(("bo", "march"), "moths")
 
   role = if member == "olga" { organizer_role } else { 0 }
   var after = copy before, tx = saved_state.fake_tx(member, Moment.epoch(), role)
@@ -22,4 +28,17 @@ test "an organizer adds a hunt, and it never changes" {
   expect not is_allowed("ann", state => state.hunts.insert("april", hunt_named("April")))
   expect not is_allowed("olga", state => state.hunts.put("march", hunt_named("April")))
   expect not is_allowed("olga", state => state.hunts.remove("march"))
+}
+
+test "an organizer adds a team, and it's never removed" {
+  expect is_allowed("olga", state => state.teams.insert(("march", "mice"), team_named("Mice")))
+  expect not is_allowed("ann", state => state.teams.insert(("march", "mice"), team_named("Mice")))
+  expect not is_allowed("olga", state => state.teams.remove(("march", "owls")))
+}
+
+test "only an organizer picks a team's players" {
+  expect is_allowed("olga", state => state.players.put(("cy", "march"), "owls"))
+  expect is_allowed("ann", state => state.players.remove(("ann", "march")))
+  expect not is_allowed("ann", state => state.players.put(("ann", "march"), "moths"))
+  expect not is_allowed("ann", state => state.players.remove(("bo", "march")))
 }

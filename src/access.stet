@@ -1,0 +1,23 @@
+// Which team a caller plays for. A team's routes get its key from here, and never from the request.
+import error
+import server/http { SignedIn }
+import server/saved_state { Tx }
+import ./state { Hunt, State, Team }
+
+// Someone who is on a team, with that team and its hunt as they were when this was checked.
+pub check Player { pub hunt_id: Text, pub hunt: Hunt, pub team_id: Text, pub team: Team }
+
+pub fn reader(state: State, caller: SignedIn<Text>, hunt_id: Str) -> Player {
+  player(state, caller.id, hunt_id)
+}
+
+// The player whom a change is for.
+pub fn writer(state: State, tx: Tx, hunt_id: Str) -> Player { player(state, tx.user_id, hunt_id) }
+
+fn player(state: State, member_id: Str, hunt_id: Str) -> Player {
+  hunt = error.found(state.hunts.get(hunt_id))
+  team_id = state.players.get((member_id, hunt_id))
+    else fail error.forbidden("You aren't on a team in this hunt.", code: "no_team")
+  team = state.teams.get((hunt_id, team_id)) else panic("a team is never removed")
+  Player { hunt_id, hunt, team_id, team }
+}

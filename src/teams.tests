@@ -1,0 +1,41 @@
+import server/scenarios { becomes_true, stored_rows }
+import ./scenes { Game, sign_up, with_hunt }
+
+with scenarios
+
+test "a trainee plays for one team in a hunt, until the organizer moves them" {
+  with_hunt(() => {
+    game = Game.current()
+    (ann, bo) = (game.add_team("ann"), game.add_team("bo", "corrin"))
+    with_ann = "{game.path}/teams/{ann.id}/players/bo"
+    expect game.olga.put(with_ann, "").text_at("error") == "on_another_team"
+    expect game.olga.delete(with_ann).status() == 404
+    expect bo.get("/team").text_at("branch") == "corrin"
+
+    expect game.olga.delete("{game.path}/teams/{bo.id}/players/bo").status() == 204
+    expect bo.get("/team").text_at("error") == "no_team"
+    expect game.olga.put(with_ann, "").status() == 204
+    expect bo.get("/team").json_at("players") == `["ann","bo"]`
+  })
+}
+
+test "a team needs a name of its own, and its players need accounts" {
+  with_hunt(() => {
+    game = Game.current()
+    ann = game.add_team("ann")
+    twin = `{"name":"TEAM ANN","branch":"corrin"}`
+    expect game.olga.post("{game.path}/teams", twin).text_at("error") == "name_taken"
+    expect game.olga.post("/hunts/nothing/teams", twin).status() == 404
+    expect game.olga.put("{game.path}/teams/{ann.id}/players/nobody", "").status() == 404
+    expect sign_up("cy").put("{game.path}/teams/{ann.id}/players/cy", "").status() == 403
+  })
+}
+
+test "someone who closes their account leaves their team" {
+  with_hunt(() => {
+    game = Game.current()
+    expect game.add_team("ann").client.delete("/me").status() == 204
+    expect game.olga.get("{game.path}/teams").json_at("teams.0.players") == "[]"
+    expect becomes_true(20s, () => stored_rows("players").is_empty())
+  })
+}
