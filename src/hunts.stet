@@ -4,6 +4,7 @@ import json { Json }
 import server/http { Created, Reply, Request, Response, SignedIn, Staff }
 import server/verbs { Verbs }
 import ./calendar { DaySeconds, Schedule }
+import ./invention
 import ./state { database, Hunt, Name }
 
 pub fn add_routes(edit router: http.Router<Text>) {
@@ -41,6 +42,10 @@ data NewHunt is Json { name: Name, starts: Moment? = none, day_seconds: DaySecon
 const latest_start = Moment.from_seconds(253_370_764_800)  // 9999-01-01
 
 fn create(organizer: Staff<Text>, request: Request, new: NewHunt) -> Response {
+  // Nobody chooses or sees the seed, since it would give them the answer.
+  seed = (i128(Random.below(1 << 62)) << 62) + Random.below(1 << 62)
+  catalog = request.compute(() => Frozen.of(invention.invent(seed)))
+
   database.write(request, organizer, (state, tx) => {
     starts: Moment = new.starts else tx.now
     error.check(starts >= tx.now, "A hunt can't start in the past.", code: "bad_start")
@@ -49,6 +54,7 @@ fn create(organizer: Staff<Text>, request: Request, new: NewHunt) -> Response {
     id = tx.new_id()
     hunt = Hunt { name: new.name, schedule: Schedule { starts, day_seconds: new.day_seconds } }
     state.hunts.insert(id, hunt)
+    state.catalogs.insert(id, catalog)
     Created(view(id, hunt, tx.now)).respond()
   })
 }

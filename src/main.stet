@@ -11,6 +11,7 @@ import server/members
 import server/saved_state
 import ./accounts
 import ./hunts
+import ./search
 import ./state { database, organizer_role }
 import ./teams
 
@@ -18,6 +19,7 @@ fn add_routes(edit router: http.Router<Text>) {
   accounts.add_routes(edit router)
   hunts.add_routes(edit router)
   teams.add_routes(edit router)
+  search.add_routes(edit router)
   router.health("/healthz", () => true)
 }
 

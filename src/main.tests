@@ -22,7 +22,12 @@ fn set_up_customer(name: Str) -> Customer {
 
 test "each route keeps teams apart" with scenarios {
   set_time_limit(5m)
-  access_test.run(with_hunt, set_up_customer, [:shared("GET /hunts"), :shared("GET /hunts/:hunt")])
+  access_test.run(with_hunt, set_up_customer, [
+    :shared("GET /hunts"),
+    :shared("GET /hunts/:hunt"),
+    :shared("GET /hunts/:hunt/editions"),
+    :shared("GET /hunts/:hunt/editions/:edition"),
+  ])
 }
 
 // This fails if a generated request breaks a rule in state.stet, causes a panic or gets a 500.

@@ -1,9 +1,11 @@
 // The stored data, and the rules that every change to it follows.
+import error
 import unicode
 import server/saved_state { Tx }
 import server/store
 import ./branches { Branch }
 import ./calendar { Schedule }
+import ./catalog { Catalog }
 
 pub const organizer_role = 1
 
@@ -29,6 +31,8 @@ pub PlayerIndexes is store.Indexes<(Text, Text), Text> {
 
 pub type State {
   pub hunts: store.Table<Text, Hunt> = store.Table(),
+  // Each is saved whole, so that a later release's inventions can't alter a hunt that has begun.
+  pub catalogs: store.Table<Text, Frozen<Catalog>> = store.Table(),
   // By hunt and team.
   pub teams: store.Table<(Text, Text), Team, store.InMemory, TeamIndexes> = store.Table(),
   // The id of a member's team, by member and hunt.
@@ -38,6 +42,9 @@ pub type State {
 pub State is store.Tables
 
 pub const database = saved_state.Database<State>.new()
+
+// Fails with 404 if there's no such hunt.
+pub fn State.catalog(self, hunt_id: Str) -> Frozen<Catalog> { error.found(@catalogs.get(hunt_id)) }
 
 // Takes someone who closed their account off their teams. What they did there stays the team's.
 pub fn State.remove_member(edit self, edit tx: Tx, _member_id: Str) {
@@ -49,10 +56,14 @@ pub State is saved_state.Stored {
 
   fn rules(before: State, after: State, edit tx: Tx) {
     // A new table won't compile until it's listed here. Give it a rule, or write `name: _`.
-    State { hunts, teams, players } = after
+    State { hunts, catalogs, teams, players } = after
     is_organizer = tx.role >= organizer_role
 
     hunts_are_fixed = hunts.all_changes(before.hunts, (_, was, _) => was is none and is_organizer)
+      and catalogs.all_changes(
+        before.catalogs,
+        (id, _, _) => not before.hunts.has(id) and hunts.has(id),
+      )
     tx.guard_rule("an organizer adds a hunt, and it never changes", hunts_are_fixed)
 
     teams_stay = teams.all_changes(before.teams, (_, was, now) => {

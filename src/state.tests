@@ -1,5 +1,6 @@
 // These tests break each rule in `State.rules` on purpose. The routes never do, so nothing else
 // would notice if a rule were weakened or removed.
+import ./invention
 
 fn hunt_named(name: Name) -> Hunt {
   Hunt { name, schedule: Schedule { starts: Moment.epoch(), day_seconds: 60 } }
@@ -28,6 +29,10 @@ test "an organizer adds a hunt, and it never changes" {
   expect not is_allowed("ann", state => state.hunts.insert("april", hunt_named("April")))
   expect not is_allowed("olga", state => state.hunts.put("march", hunt_named("April")))
   expect not is_allowed("olga", state => state.hunts.remove("march"))
+  expect not is_allowed(
+    "olga",
+    state => state.catalogs.put("march", Frozen.of(invention.invent(1))),
+  )
 }
 
 test "an organizer adds a team, and it's never removed" {
