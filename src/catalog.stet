@@ -1,10 +1,14 @@
 // A hunt's books. Nothing here is Json, so a route can't send more of one than it means to.
 import ./branches { Branch }
+import ./footnotes { Footnote }
 import ./languages { Language }
 
 pub data Author { given_name: Text, surname: Text }
 pub data Imprint { place: Text, year: Int }
 pub data Translation { language: Language, translator: Author, original_title: Text }
+
+// A quotation where a book prints it. Without a footnote, the book passes it off as its own.
+pub data Passage { page: Int, topic: Text, wording: Text, footnote: Footnote? }
 
 pub data Edition {
   work: Int,  // The editions and translations of one work share this.
@@ -14,16 +18,35 @@ pub data Edition {
   translation: Translation? = none,
   page_count: Int,
   copies: List<Branch>,
+  passages: List<Passage> = [],
 }
 
-// An edition's id is its place in this list, which is in order of author, work and year.
-pub data Catalog { editions: List<Edition> }
+// One page of one edition. An edition's id is its place in the catalog's list.
+pub data Link { edition: Int, page: Int }
+
+// The quotation as it's famous today, and where it's said to come from.
+pub data Clue { topic: Text, wording: Text, footnote: Footnote }
+
+pub data Catalog {
+  editions: List<Edition>,  // In order of author, work and year, so an id gives nothing away.
+  clue: Clue,
+  chain: List<Link>,  // The answer, from the page that the clue cites to the first appearance.
+}
 
 pub fn Author.full_name(self) -> Text { "{@given_name} {@surname}" }
 
 pub fn Edition.language(self) -> Language { @translation?.language else :english }
 
 pub fn Edition.original_title(self) -> Text { @translation?.original_title else @title }
+
+pub fn Edition.has_page(self, page: Int) -> Bool { 1 <= page <= @page_count }
+
+// Whether that page can be photocopied, and the book borrowed.
+pub fn Edition.can_supply(self, page: Int) -> Bool { @has_page(page) and not @copies.is_empty() }
+
+pub fn Edition.passage_on(self, page: Int) -> Passage? {
+  @passages.first_where(it => it.page == page)
+}
 
 // Whether each of these lower-case words is somewhere in the edition's record.
 pub fn Edition.matches(self, words: [Str]) -> Bool {

@@ -1,8 +1,10 @@
 // Invents a hunt's catalog from a seed.
 import random { Rng }
 import ./branches { Branch }
-import ./catalog { Author, Catalog, Edition, Imprint, Translation }
+import ./catalog { Author, Catalog, Clue, Edition, Imprint, Link, Passage, Translation }
+import ./footnotes { Damage }
 import ./languages { Language }
+import ./trail
 import ./words
 
 // Every edition of a work is printed within that work's era.
@@ -13,9 +15,36 @@ const works_per_era = 16
 const works_per_author = 2
 const max_editions = 4
 
+// Every chain has these in some order, one for each era but the first, so hunts are equally hard.
+const chain_damage: List<Damage> = [
+  :intact,
+  :author_misspelled,
+  :title_lost,
+  :imprint_lost,
+  :page_smudged,
+  :page_smudged,
+]
+
 pub fn invent(seed: i128) -> Catalog {
+  claim trail.is_solvable(result) and trail.references_are_exclusive(result)
+
   var rng = random.new(seed)
-  Catalog { editions: invent_editions(edit rng) }
+  var editions = invent_editions(edit rng)
+
+  // Every topic gets a trail of the same kind, so that the hunt's own doesn't stand out.
+  var trails = List<(Clue, List<Link>)>()
+  for topics in rng.sample(words.topics, words.topics.size).chunks(works_per_era) {
+    eras = List.filled_by(era_count, era => shuffled_works(edit rng, era))
+    for at, topic in topics {
+      trails.push(lay_trail(edit rng, edit editions, topic, eras.map(works => works[at])))
+    }
+  }
+
+  (clue, chain) = pick(edit rng, trails)
+  catalog = Catalog { editions, clue, chain }
+  if not trail.is_solvable(catalog) { panic("an invented hunt can't be solved") }
+  if not trail.references_are_exclusive(catalog) { panic("two editions share a page reference") }
+  catalog
 }
 
 fn pick<T: Copy>(edit rng: Rng, items: [T]) -> T { items[rng.below(items.size)] }
@@ -62,3 +91,87 @@ fn invent_imprints(edit rng: Rng, era: Int) -> List<Imprint> {
   printed = rng.sample(years, rng.between(2, max_editions)).sorted()
   printed.map(year => Imprint { place: pick(edit rng, words.places), year })
 }
+
+fn shuffled_works(edit rng: Rng, era: Int) -> List<Int> {
+  rng.sample(List.filled_by(works_per_era, at => era * works_per_era + at), works_per_era)
+}
+
+// Prints a quotation in every edition of these works, oldest first. Each work cites one edition of
+// the work before it, and misquotes it a little. Returns the trail's clue and its chain.
+fn lay_trail(
+  edit rng: Rng,
+  edit editions: List<Edition>,
+  topic: Str,
+  works: [Int],
+) -> (Clue, List<Link>) {
+  damages = rng.sample(chain_damage, chain_damage.size)
+  var saying = Saying.new(edit rng), links = List<Link>()
+  for era, work in works {
+    ids = ids_of(editions, work)
+    cited = if era == 0 { ids[0] } else { pick(edit rng, ids) }
+    source = links.last()
+    for id in ids {
+      page = unused_page(edit rng, editions, ids, id)
+      footnote = source.map(link => {
+        damage = if id == cited { damages[era - 1] } else { pick(edit rng, Damage.all) }
+        footnotes.cite(editions[link.edition], link.page, damage)
+      })
+
+      // An edition that's off the chain may drop its footnote, and so look like the source.
+      is_dropped = id != cited and rng.chance(0.3)
+      wording = saying.about(topic)
+      editions[id].passages.push(Passage {
+        page,
+        topic,
+        wording,
+        footnote: if is_dropped { none } else { footnote },
+      })
+
+      if id == cited { links.push(Link { edition: id, page }) }
+    }
+
+    saying.misquote(edit rng)
+  }
+
+  chain = links.reversed()
+  footnote = footnotes.cite(editions[chain[0].edition], chain[0].page, :intact)
+  (Clue { topic, wording: saying.about(topic), footnote }, chain)
+}
+
+fn ids_of(editions: [Edition], work: Int) -> List<Int> {
+  var ids = List<Int>()
+  for id, edition in editions {
+    if edition.work == work { ids.push(id) }
+  }
+
+  ids
+}
+
+// A page of one edition where none of its work's editions has a passage yet. It has at least two
+// digits, so that one is left if it's smudged.
+fn unused_page(edit rng: Rng, editions: [Edition], work_ids: [Int], id: Int) -> Int {
+  loop {
+    page = rng.between(10, editions[id].page_count)
+    if work_ids.all(other => editions[other].passage_on(page) is none) { return page }
+  }
+}
+
+data Saying { epithet: Text, role: Text, owner: Text }
+
+fn Saying.new(edit rng: Rng) -> Saying {
+  Saying {
+    epithet: pick(edit rng, words.epithets),
+    role: pick(edit rng, words.roles),
+    owner: pick(edit rng, words.owners),
+  }
+}
+
+fn Saying.misquote(edit self, edit rng: Rng) {
+  match rng.below(3) {
+    0 => @epithet = pick(edit rng, words.epithets)
+    1 => @role = pick(edit rng, words.roles)
+    else => @owner = pick(edit rng, words.owners)
+  }
+}
+
+fn Saying.about(self, topic: Str) -> Text { "{topic} is the {@epithet} {@role} of {@owner}." }

@@ -15,3 +15,27 @@ test "each work has an English first edition, later ones, and copies of them all
 test "a seed repeats its catalog, and another seed doesn't" {
   expect invent(1) == invent(1) and invent(1) != invent(2)
 }
+
+test "footnotes off the chain also lead on to older books, and to an end" (seed: i128) {
+  editions = invent(seed).editions
+  for id in 0..editions.size by 20 {
+    for passage in editions[id].passages {
+      footnote = passage.footnote else continue
+      clue = Clue { topic: passage.topic, wording: passage.wording, footnote }
+      chain = trail.follow(editions, clue) else panic("a footnote leads nowhere")
+      expect editions[chain[0].edition].imprint.year < editions[id].imprint.year
+    }
+  }
+}
+
+test "no other edition has a chain's passage on the page that's cited" (seed: i128) {
+  Catalog { editions, clue, chain } = invent(seed)
+  expect chain.size == 7
+  for link in chain {
+    for id, edition in editions {
+      if edition.work != editions[link.edition].work { continue }
+      expect edition.passages.any(passage => passage.topic == clue.topic)
+      expect (edition.passage_on(link.page) is not none) == (id == link.edition)
+    }
+  }
+}

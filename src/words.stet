@@ -44,3 +44,28 @@ pub const places: List<Text> = [
   "Avenmouth", "Belisar", "Carrowmere", "Drossel", "Esterhaven", "Falkirch", "Grisby", "Lindisholt",
   "Ombrey", "Port Sallow", "Tessaly", "Varne",
 ]
+
+// A quotation is "<topic> is the <epithet> <role> of <owner>". Only its topic never changes.
+pub const topics: List<Text> = [
+  "Absence", "Ambition", "Boredom", "Candour", "Caution", "Chance", "Charity", "Courage",
+  "Courtesy", "Curiosity", "Custom", "Delay", "Doubt", "Duty", "Envy", "Error", "Exile", "Fame",
+  "Flattery", "Folly", "Friendship", "Gossip", "Gratitude", "Grief", "Habit", "Haste", "Hope",
+  "Hunger", "Irony", "Laughter", "Leisure", "Luck", "Memory", "Mercy", "Modesty", "Nostalgia",
+  "Patience", "Pride", "Reason", "Regret", "Rumour", "Silence", "Sleep", "Solitude", "Thrift",
+  "Vanity", "Wit", "Wonder",
+]
+
+pub const epithets: List<Text> = [
+  "borrowed", "cheapest", "crooked", "faithful", "last", "oldest", "only", "second", "secret",
+  "unpaid",
+]
+
+pub const roles: List<Text> = [
+  "almanac", "anchor", "compass", "doorkeeper", "harvest", "inheritance", "ladder", "lantern",
+  "overcoat", "tutor",
+]
+
+pub const owners: List<Text> = [
+  "a long winter", "a small town", "kings", "old age", "scholars", "the defeated", "the poor",
+  "the shipwrecked", "the sleepless", "travellers",
+]
