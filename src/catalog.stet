@@ -14,6 +14,7 @@ pub data Edition {
   work: Int,  // The editions and translations of one work share this.
   author: Author,
   title: Text,
+  subject: Text,
   imprint: Imprint,
   translation: Translation? = none,
   page_count: Int,

@@ -5,6 +5,7 @@ fn edition_of(year: Int) -> Edition {
     work: 0,
     author: Author { given_name: "Ada", surname: "Ashbury" },
     title: "The Book of Fog",
+    subject: "Fog",
     imprint: Imprint { place: "Varne", year },
     page_count: 200,
     copies: [:corrin],

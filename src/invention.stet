@@ -49,32 +49,38 @@ pub fn invent(seed: i128) -> Catalog {
 
 fn pick<T: Copy>(edit rng: Rng, items: [T]) -> T { items[rng.below(items.size)] }
 
-// Every way to join one of the starts to one of the ends, in a random order.
-fn shuffled_pairs(edit rng: Rng, starts: [Text], separator: Str, ends: [Text]) -> List<Text> {
-  var pairs = starts.flat_map(start => ends.map(end => "{start}{separator}{end}"))
+// Every way to pair one of the starts with one of the ends, in a random order.
+fn shuffled_pairs(edit rng: Rng, starts: [Text], ends: [Text]) -> List<(Text, Text)> {
+  var pairs = starts.flat_map(start => ends.map(end => (start, end)))
   rng.shuffle(edit pairs)
   pairs
 }
 
 fn invent_editions(edit rng: Rng) -> List<Edition> {
   work_count = era_count * works_per_era
-  titles = shuffled_pairs(edit rng, words.title_forms, " ", words.title_subjects)
-  people = shuffled_pairs(edit rng, words.surname_starts, "", words.surname_ends)
-    .map(surname => Author { given_name: pick(edit rng, words.given_names), surname })
+  titles = shuffled_pairs(edit rng, words.title_forms, words.title_subjects)
+  people = shuffled_pairs(edit rng, words.surname_starts, words.surname_ends)
+    .map(((start, end)) => Author {
+      given_name: pick(edit rng, words.given_names),
+      surname: start + end,
+    })
+
   translators = people[work_count / works_per_author..]
 
   var editions = List<Edition>()
   for work in 0..work_count {
     author = people[work / works_per_author]
+    (form, subject) = titles[work]
+    title = "{form} {subject}"
     for number, imprint in invent_imprints(edit rng, work / works_per_era) {
       page_count = rng.between(120, 480)
       copies = rng.sample(Branch.all, pick(edit rng, [1, 1, 2, 2, 3]))
-      var edition = Edition { work, author, title: titles[work], imprint, page_count, copies }
+      var edition = Edition { work, author, title, subject, imprint, page_count, copies }
       if number > 0 and rng.chance(0.4) {
         language = pick(edit rng, Language.all.filter(it => it != :english))
         translator = pick(edit rng, translators)
-        edition.translation = Translation { language, translator, original_title: titles[work] }
-        edition.title = language.translate(titles[work])
+        edition.translation = Translation { language, translator, original_title: title }
+        edition.title = language.translate(title)
       }
 
       editions.push(edition)

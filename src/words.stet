@@ -69,3 +69,44 @@ pub const owners: List<Text> = [
   "a long winter", "a small town", "kings", "old age", "scholars", "the defeated", "the poor",
   "the shipwrecked", "the sleepless", "travellers",
 ]
+
+// A sentence on any page is an opening, a remark about the book's subject, and an aside.
+pub const openings: List<Text> = [
+  "It is commonly supposed that",
+  "My late uncle maintained that",
+  "The ancients were sure that",
+  "I was told at an inn that",
+  "No careful observer will deny that",
+  "It remains to be shown that",
+  "The parish records suggest that",
+  "I used to believe that",
+]
+
+pub const remarks: List<Text> = [
+  "is best left to the young",
+  "has ruined better minds than mine",
+  "repays an early start",
+  "was better understood before the war",
+  "cannot be had from books",
+  "improves the character",
+  "has never been properly taxed",
+  "begins and ends in damp stockings",
+]
+
+pub const asides: List<Text> = [
+  "though the bishop thought otherwise",
+  "at least in the northern counties",
+  "and I shall return to this",
+  "whatever my critics may say",
+  "as the next chapter will show",
+  "but the reader must judge",
+  "which is some comfort",
+  "except on feast days",
+]
+
+pub const attributions: List<Text> = [
+  "As a better writer has it",
+  "One recalls the old saying",
+  "It has been well said",
+  "I copy this from my commonplace book",
+]
