@@ -2,6 +2,7 @@
 import error
 import server/http { SignedIn }
 import server/saved_state { Tx }
+import ./calendar { Day }
 import ./state { Hunt, State, Team }
 
 // Someone who is on a team, with that team and its hunt as they were when this was checked.
@@ -20,4 +21,13 @@ fn player(state: State, member_id: Str, hunt_id: Str) -> Player {
     else fail error.forbidden("You aren't on a team in this hunt.", code: "no_team")
   team = state.teams.get((hunt_id, team_id)) else panic("a team is never removed")
   Player { hunt_id, hunt, team_id, team }
+}
+
+// Fails unless the hunt is running.
+pub fn Player.today(self, now: Moment) -> Day {
+  match @hunt.schedule.phase_at(now) {
+    :upcoming => fail error.conflict("The hunt hasn't started.", code: "not_started")
+    :running(day) => day
+    :over => fail error.conflict("The hunt is over.", code: "hunt_over")
+  }
 }

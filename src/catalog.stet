@@ -1,4 +1,5 @@
-// A hunt's books. Nothing here is Json, so a route can't send more of one than it means to.
+// A hunt's books. An edition isn't Json, so a route can't send more of one than it means to.
+import json { Json }
 import ./branches { Branch }
 import ./footnotes { Footnote }
 import ./languages { Language }
@@ -23,7 +24,7 @@ pub data Edition {
 }
 
 // One page of one edition. An edition's id is its place in the catalog's list.
-pub data Link { edition: Int, page: Int }
+pub data Link is Json { edition: Int, page: Int }
 
 // The quotation as it's famous today, and where it's said to come from.
 pub data Clue { topic: Text, wording: Text, footnote: Footnote }
@@ -32,6 +33,10 @@ pub data Catalog {
   editions: List<Edition>,  // In order of author, work and year, so an id gives nothing away.
   clue: Clue,
   chain: List<Link>,  // The answer, from the page that the clue cites to the first appearance.
+}
+
+pub fn Catalog.has_page(self, link: Link) -> Bool {
+  @editions.get(link.edition) is some(edition) and edition.has_page(link.page)
 }
 
 pub fn Author.full_name(self) -> Text { "{@given_name} {@surname}" }

@@ -11,6 +11,8 @@ import server/members
 import server/saved_state
 import ./accounts
 import ./hunts
+import ./photocopies
+import ./reading
 import ./search
 import ./state { database, organizer_role }
 import ./teams
@@ -20,6 +22,8 @@ fn add_routes(edit router: http.Router<Text>) {
   hunts.add_routes(edit router)
   teams.add_routes(edit router)
   search.add_routes(edit router)
+  photocopies.add_routes(edit router)
+  reading.add_routes(edit router)
   router.health("/healthz", () => true)
 }
 

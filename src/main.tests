@@ -1,7 +1,7 @@
 // Tests of the server as a whole. They find each route by themselves.
 import server/access_test { Customer }
 import server/request_search
-import server/scenarios { day, wait }
+import server/scenarios { day, move_clock, wait }
 import ./scenes { Game, sign_up, with_hunt }
 
 // A customer is a team here, and all of them play in the same hunt.
@@ -11,6 +11,10 @@ fn set_up_customer(name: Str) -> Customer {
   spare = sign_up("{name}2")
   spare_place = "{game.path}/teams/{team.id}/players/{name}2"
   _ = game.olga.put(spare_place, "")
+  _ = sign_up("{name}3").call("DELETE", "/me", "password={name}3+password", :form)
+  _ = team.request_page(1, 10)
+  move_clock(day * 2)
+  _ = team.read_page(1, 10)
 
   Customer {
     people: [team.client],
@@ -25,6 +29,7 @@ test "each route keeps teams apart" with scenarios {
   access_test.run(with_hunt, set_up_customer, [
     :shared("GET /hunts"),
     :shared("GET /hunts/:hunt"),
+    :shared_reply("GET /hunts/:hunt/clue"),
     :shared("GET /hunts/:hunt/editions"),
     :shared("GET /hunts/:hunt/editions/:edition"),
   ])
@@ -32,6 +37,7 @@ test "each route keeps teams apart" with scenarios {
 
 // This fails if a generated request breaks a rule in state.stet, causes a panic or gets a 500.
 test "no sequence of requests breaks a rule" (seed: request_search.Seed) with scenarios {
+  set_time_limit(5m)
   request_search.run(with_hunt, seed, set_up_customer)
 }
 

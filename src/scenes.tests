@@ -46,3 +46,15 @@ pub fn Game.add_team(self, name: Str, branch: Str = "alderwick") -> Side {
 }
 
 pub fn Side.get(self, path: Str) -> Reply { @client.get("{@hunt_path}{path}") }
+
+pub fn Side.post(self, path: Str, body: Str) -> Reply { @client.post("{@hunt_path}{path}", body) }
+
+pub fn Side.requests(self) -> Int { @get("/team").int_at("requests") }
+
+pub fn Side.request_page(self, edition: Int, page: Int) -> Reply {
+  @post("/photocopies", json.object().put("edition", edition).put("page", page).finish())
+}
+
+pub fn Side.read_page(self, edition: Int, page: Int) -> Reply {
+  @get("/editions/{edition}/pages/{page}")
+}

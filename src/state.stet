@@ -9,11 +9,16 @@ import ./catalog { Catalog }
 
 pub const organizer_role = 1
 
+// This only bounds what a team can store. A hunt takes about thirty.
+const max_requests = 2_000
+
 pub type Name = Text where 1 <= it.size <= 200 and not it.is_blank()
 
 pub data Hunt { name: Name, schedule: Schedule }
 
-pub data Team { name: Name, branch: Branch }
+pub data Team { name: Name, branch: Branch, requests: Size = 0 }
+
+pub data Photocopy { arrives: Int }
 
 pub data TeamIndexes { name: store.Index<(Text, Text)> }
 
@@ -37,6 +42,8 @@ pub type State {
   pub teams: store.Table<(Text, Text), Team, store.InMemory, TeamIndexes> = store.Table(),
   // The id of a member's team, by member and hunt.
   pub players: store.Table<(Text, Text), Text, store.InMemory, PlayerIndexes> = store.Table(),
+  // By team, edition and page.
+  pub photocopies: store.Table<(Text, Int, Int), Photocopy> = store.Table(),
 }
 
 pub State is store.Tables
@@ -45,6 +52,17 @@ pub const database = saved_state.Database<State>.new()
 
 // Fails with 404 if there's no such hunt.
 pub fn State.catalog(self, hunt_id: Str) -> Frozen<Catalog> { error.found(@catalogs.get(hunt_id)) }
+
+// Counts a request for a page or a loan against the team.
+pub fn State.charge_request(edit self, hunt_id: Str, team_id: Str) {
+  var team = @teams.get((hunt_id, team_id)) else panic("a team is never removed")
+  if team.requests >= max_requests {
+    fail error.conflict("Your team has used all of its requests.", code: "no_requests_left")
+  }
+
+  team.requests += 1
+  @teams.put((hunt_id, team_id), team)
+}
 
 // Takes someone who closed their account off their teams. What they did there stays the team's.
 pub fn State.remove_member(edit self, edit tx: Tx, _member_id: Str) {
@@ -56,7 +74,7 @@ pub State is saved_state.Stored {
 
   fn rules(before: State, after: State, edit tx: Tx) {
     // A new table won't compile until it's listed here. Give it a rule, or write `name: _`.
-    State { hunts, catalogs, teams, players } = after
+    State { hunts, catalogs, teams, players, photocopies } = after
     is_organizer = tx.role >= organizer_role
 
     hunts_are_fixed = hunts.all_changes(before.hunts, (_, was, _) => was is none and is_organizer)
@@ -77,5 +95,14 @@ pub State is saved_state.Stored {
     })
 
     tx.guard_rule("only an organizer picks a team's players", organizer_picks_players)
+
+    only_own_team = teams.all_changes(before.teams, ((hunt_id, team_id), was, _) => {
+      was is none or before.players.get((tx.user_id, hunt_id)) == team_id
+    })
+
+    tx.guard_rule("only its own players change a team's score", only_own_team)
+
+    photocopies_are_fixed = photocopies.all_old_rows(before.photocopies, _ => false)
+    tx.guard_rule("a photocopy is never hurried or taken back", photocopies_are_fixed)
   }
 }

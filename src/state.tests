@@ -16,6 +16,7 @@ fn is_allowed(member: Str, make_edit: fn(edit State)) -> Bool {
   before.teams.insert(("march", "moths"), team_named("Moths"))
   before.players.insert(("ann", "march"), "owls")
   before.players.insert(("bo", "march"), "moths")
+  before.photocopies.insert(("owls", 1, 10), Photocopy { arrives: 3 })
 
   role = if member == "olga" { organizer_role } else { 0 }
   var after = copy before, tx = saved_state.fake_tx(member, Moment.epoch(), role)
@@ -46,4 +47,25 @@ test "only an organizer picks a team's players" {
   expect is_allowed("ann", state => state.players.remove(("ann", "march")))
   expect not is_allowed("ann", state => state.players.put(("ann", "march"), "moths"))
   expect not is_allowed("ann", state => state.players.remove(("bo", "march")))
+}
+
+test "only its own players change a team's score" {
+  expect is_allowed("ann", state => state.charge_request("march", "owls"))
+  expect not is_allowed("bo", state => state.charge_request("march", "owls"))
+  expect not is_allowed("olga", state => state.charge_request("march", "owls"))
+}
+
+test "a photocopy is never hurried or taken back" {
+  expect not is_allowed("ann", state => state.photocopies.put(("owls", 1, 10), Photocopy {
+    arrives: 1,
+  }))
+
+  expect not is_allowed("bo", state => state.photocopies.remove(("owls", 1, 10)))
+}
+
+test "a team can make 2,000 requests" {
+  var state = State {}
+  state.teams.insert(("march", "owls"), team_named("Owls"))
+  for _ in 0..2_000 { state.charge_request("march", "owls") }
+  expect state.charge_request("march", "owls") fails error.Error { status: 409, .. }
 }

@@ -18,7 +18,7 @@ pub fn add_routes(edit router: http.Router<Text>) {
   router.read("GET /hunts/:hunt/team", show_own)
 }
 
-data TeamView is Json { id: Text, name: Text, branch: Branch, players: List<Text> }
+data TeamView is Json { id: Text, name: Text, branch: Branch, players: List<Text>, requests: Int }
 
 fn view(state: State, accounts: Members, id: Str, team: Team) -> TeamView {
   // Someone who has just closed their account keeps their row until it's cleaned up.
@@ -26,7 +26,13 @@ fn view(state: State, accounts: Members, id: Str, team: Team) -> TeamView {
     .all_with_key(it => it.team, id)
     .keys()
     .filter_map(((member_id, _)) => accounts.get(member_id)?.name)
-  TeamView { id, name: team.name, branch: team.branch, players: players.sorted() }
+  TeamView {
+    id,
+    name: team.name,
+    branch: team.branch,
+    players: players.sorted(),
+    requests: team.requests,
+  }
 }
 
 data NewTeam is Json { name: Name, branch: Branch }

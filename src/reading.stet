@@ -1,0 +1,33 @@
+// The routes by which a team reads its clue, and what the vans have brought.
+import json { Json }
+import server/http { Request, SignedIn }
+import server/verbs { Verbs }
+import ./access
+import ./catalog { Link }
+import ./desk
+import ./printing { Page }
+import ./state { database }
+
+pub fn add_routes(edit router: http.Router<Text>) {
+  router.read("GET /hunts/:hunt/clue", show_clue)
+  router.read("GET /hunts/:hunt/editions/:edition/pages/:page", show_page)
+}
+
+data ClueView is Json { quotation: Text, footnote: Text }
+
+fn show_clue(caller: SignedIn<Text>, request: Request, hunt: Str) -> ClueView {
+  now = Clock.now()
+  database.read(request, state => {
+    _ = access.reader(state, caller, hunt).today(now)
+    clue = state.catalog(hunt).clue
+    ClueView { quotation: clue.wording, footnote: clue.footnote.printed() }
+  })
+}
+
+fn show_page(caller: SignedIn<Text>, request: Request, hunt: Str, edition: Int, page: Int) -> Page {
+  now = Clock.now()
+  database.read(request, state => {
+    player = access.reader(state, caller, hunt)
+    desk.read_page(state, player, Link { edition, page }, player.today(now))
+  })
+}
