@@ -1,0 +1,92 @@
+import random
+
+fn due_of(shelf: Shelf, team: Str) -> Int? { shelf.place_of(team)?.loan?.due }
+
+test "the nearest copy is sent, arrives by van, and goes back after a week" {
+  var shelf = Shelf([:corrin, :eastholm])
+  shelf.request("owls", :alderwick)
+  shelf.advance_to(4)
+  expect not shelf.is_in_hand("owls") and not shelf.has_reached("owls")
+
+  shelf.advance_to(5)
+  expect shelf.is_in_hand("owls")
+
+  shelf.advance_to(7)
+  expect shelf.is_in_hand("owls")
+
+  shelf.advance_to(8)
+  expect shelf.place_of("owls") is none and shelf.has_reached("owls")
+}
+
+test "a copy passes down the line on its days, though nobody looks" {
+  var shelf = Shelf([:corrin])
+  for team in ["owls", "moths", "mice"] { shelf.request(team, :corrin) }
+  shelf.advance_to(16)
+  expect shelf.has_reached("moths") and due_of(shelf, "mice") == 22
+
+  shelf.advance_to(2)
+  expect shelf.day == 16
+}
+
+test "a renewal runs from today, and is refused once a rival waits" {
+  var shelf = Shelf([:corrin])
+  shelf.request("owls", :corrin)
+  expect shelf.renew("owls") fails :not_in_hand
+
+  shelf.advance_to(4)
+  for _ in 0..3 { shelf.renew("owls") }
+  expect due_of(shelf, "owls") == 11
+
+  shelf.request("moths", :corrin)
+  expect shelf.renew("owls") fails :rival_waiting
+}
+
+test "a team that asks again goes behind its rival" {
+  var shelf = Shelf([:corrin])
+  for team in ["owls", "moths"] { shelf.request(team, :corrin) }
+  expect shelf.request("owls", :corrin) fails :already_requested
+
+  shelf.leave("owls")
+  shelf.request("owls", :corrin)
+  expect due_of(shelf, "moths") == 8 and due_of(shelf, "owls") is none
+
+  shelf.advance_to(5)
+  expect not shelf.has_reached("owls")
+}
+
+type Name = owls | moths | mice | wrens
+type Move = request | renew | leave
+type Copies = List<Branch> where 1 <= it.size <= 3
+
+// This watches from outside, and counts the days on which each team has a copy and a rival waits.
+test "whatever teams do for a month, none keeps a waiting rival from a book for over a week" (
+  copies: Copies,
+  seed: i128,
+) {
+  var rng = random.new(seed), shelf = Shelf(copies), days_kept = Map<(Name, Name), Int>()
+  for day in 1..=30 {
+    shelf.advance_to(day)
+    for _ in 0..rng.below(6) {
+      team = Name.all[rng.below(4)]
+      match [Move.request, :request, :renew, :renew, :renew, :leave][rng.below(6)] {
+        :request => shelf.request(team.name, Branch.all[Int(team)]) catch _ {}
+        :renew => shelf.renew(team.name) catch _ {}
+        :leave => {
+          shelf.leave(team.name) catch _ {}
+          days_kept.retain(((_, rival), _) => rival != team)
+        }
+      }
+    }
+
+    holders = Name.all.filter(team => due_of(shelf, team.name) is not none)
+    waiting = Name.all.filter(team => shelf.place_of(team.name) is some(it) and it.loan is none)
+    expect holders.size == min(copies.size, holders.size + waiting.size)
+
+    days_kept.retain(((_, rival), _) => waiting.has(rival))
+    for holder in holders {
+      for rival in waiting { days_kept.increment((holder, rival)) }
+    }
+
+    expect days_kept.all((_, days) => days <= 7)
+  }
+}
