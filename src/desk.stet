@@ -3,7 +3,7 @@ import error
 import ./access { Player }
 import ./calendar { Day }
 import ./catalog { Link }
-import ./printing { Page }
+import ./printing { IndexEntry, Page }
 import ./state { State }
 
 fn has_photocopy(state: State, player: Player, link: Link, today: Day) -> Bool {
@@ -11,13 +11,27 @@ fn has_photocopy(state: State, player: Player, link: Link, today: Day) -> Bool {
     and photocopy.arrives <= today
 }
 
+fn has_book(state: State, player: Player, edition: Int, today: Day) -> Bool {
+  state.shelf(player.hunt_id, edition, today).is_in_hand(player.team_id)
+}
+
 pub fn read_page(state: State, player: Player, link: Link, today: Day) -> Page {
   catalog = state.catalog(player.hunt_id)
   edition = error.found(catalog.editions.get(link.edition))
   if not edition.has_page(link.page) { fail error.not_found() }
-  if not has_photocopy(state, player, link, today) {
+  if not has_photocopy(state, player, link, today)
+      and not has_book(state, player, link.edition, today) {
     fail error.forbidden("Your team doesn't have that page.", code: "not_in_hand")
   }
 
   printing.page(edition, link.page)
+}
+
+// An index can't be photocopied, which is what makes a loan worth its wait.
+pub fn read_index(state: State, player: Player, edition: Int, today: Day) -> List<IndexEntry> {
+  if not has_book(state, player, edition, today) {
+    fail error.forbidden("Your team doesn't have that book.", code: "not_in_hand")
+  }
+
+  printing.index(state.catalog(player.hunt_id).editions[edition])
 }

@@ -11,6 +11,7 @@ import server/members
 import server/saved_state
 import ./accounts
 import ./hunts
+import ./loans
 import ./photocopies
 import ./reading
 import ./search
@@ -23,6 +24,7 @@ fn add_routes(edit router: http.Router<Text>) {
   teams.add_routes(edit router)
   search.add_routes(edit router)
   photocopies.add_routes(edit router)
+  loans.add_routes(edit router)
   reading.add_routes(edit router)
   router.health("/healthz", () => true)
 }

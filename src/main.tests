@@ -13,7 +13,10 @@ fn set_up_customer(name: Str) -> Customer {
   _ = game.olga.put(spare_place, "")
   _ = sign_up("{name}3").call("DELETE", "/me", "password={name}3+password", :form)
   _ = team.request_page(1, 10)
-  move_clock(day * 2)
+  _ = team.borrow(1)
+  move_clock(day * 5)
+  _ = team.get("/editions/1/index")
+  _ = team.post("/loans/1/renewal", "")
   _ = team.read_page(1, 10)
 
   Customer {

@@ -23,6 +23,14 @@ pub fn page(edition: Edition, number: Int) -> Page {
   }
 }
 
+pub data IndexEntry is Json { topic: Text, page: Int }
+
+pub fn index(edition: Edition) -> List<IndexEntry> {
+  edition.passages
+    .map(it => IndexEntry { topic: it.topic, page: it.page })
+    .sorted_by(it => it.topic)
+}
+
 fn one_of(edit rng: Rng, phrases: [Text]) -> Text { phrases[rng.below(phrases.size)] }
 
 fn sentence(edit rng: Rng, edition: Edition) -> Text {

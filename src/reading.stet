@@ -5,12 +5,13 @@ import server/verbs { Verbs }
 import ./access
 import ./catalog { Link }
 import ./desk
-import ./printing { Page }
+import ./printing { IndexEntry, Page }
 import ./state { database }
 
 pub fn add_routes(edit router: http.Router<Text>) {
   router.read("GET /hunts/:hunt/clue", show_clue)
   router.read("GET /hunts/:hunt/editions/:edition/pages/:page", show_page)
+  router.read("GET /hunts/:hunt/editions/:edition/index", show_index)
 }
 
 data ClueView is Json { quotation: Text, footnote: Text }
@@ -29,5 +30,15 @@ fn show_page(caller: SignedIn<Text>, request: Request, hunt: Str, edition: Int, 
   database.read(request, state => {
     player = access.reader(state, caller, hunt)
     desk.read_page(state, player, Link { edition, page }, player.today(now))
+  })
+}
+
+data Index is Json { entries: List<IndexEntry> }
+
+fn show_index(caller: SignedIn<Text>, request: Request, hunt: Str, edition: Int) -> Index {
+  now = Clock.now()
+  database.read(request, state => {
+    player = access.reader(state, caller, hunt)
+    Index { entries: desk.read_index(state, player, edition, player.today(now)) }
   })
 }

@@ -58,3 +58,11 @@ pub fn Side.request_page(self, edition: Int, page: Int) -> Reply {
 pub fn Side.read_page(self, edition: Int, page: Int) -> Reply {
   @get("/editions/{edition}/pages/{page}")
 }
+
+pub fn Side.borrow(self, edition: Int) -> Reply {
+  @post("/loans", json.object().put("edition", edition).finish())
+}
+
+pub fn Side.give_back(self, edition: Int) -> Reply {
+  @client.delete("{@hunt_path}/loans/{edition}")
+}

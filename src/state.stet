@@ -4,8 +4,9 @@ import unicode
 import server/saved_state { Tx }
 import server/store
 import ./branches { Branch }
-import ./calendar { Schedule }
+import ./calendar { Day, Schedule }
 import ./catalog { Catalog }
+import ./shelf { Shelf }
 
 pub const organizer_role = 1
 
@@ -44,6 +45,8 @@ pub type State {
   pub players: store.Table<(Text, Text), Text, store.InMemory, PlayerIndexes> = store.Table(),
   // By team, edition and page.
   pub photocopies: store.Table<(Text, Int, Int), Photocopy> = store.Table(),
+  // By hunt and edition, once a team has asked for it. Read them with `shelf` or `shelves_with`.
+  pub shelves: store.Table<(Text, Int), Shelf> = store.Table(),
 }
 
 pub State is store.Tables
@@ -52,6 +55,27 @@ pub const database = saved_state.Database<State>.new()
 
 // Fails with 404 if there's no such hunt.
 pub fn State.catalog(self, hunt_id: Str) -> Frozen<Catalog> { error.found(@catalogs.get(hunt_id)) }
+
+// An edition's shelf as it is today. Fails with 404 if there's no such edition.
+pub fn State.shelf(self, hunt_id: Str, edition: Int, today: Day) -> Shelf {
+  var shelf = @shelves.get((hunt_id, edition))
+    else Shelf(error.found(@catalog(hunt_id).editions.get(edition)).copies)
+  shelf.advance_to(today)
+  shelf
+}
+
+// The editions that a team has on loan or is waiting for today, with their shelves.
+pub fn State.shelves_with(self, hunt_id: Str, team_id: Str, today: Day) -> List<(Int, Shelf)> {
+  var found = List<(Int, Shelf)>()
+  for row in @shelves.all().under(hunt_id) {
+    var shelf = row.value()
+    if shelf.place_of(team_id) is none { continue }  // Time never adds a team to a line.
+    shelf.advance_to(today)
+    if shelf.place_of(team_id) is not none { found.push((row.key().1, shelf)) }
+  }
+
+  found
+}
 
 // Counts a request for a page or a loan against the team.
 pub fn State.charge_request(edit self, hunt_id: Str, team_id: Str) {
@@ -74,7 +98,7 @@ pub State is saved_state.Stored {
 
   fn rules(before: State, after: State, edit tx: Tx) {
     // A new table won't compile until it's listed here. Give it a rule, or write `name: _`.
-    State { hunts, catalogs, teams, players, photocopies } = after
+    State { hunts, catalogs, teams, players, photocopies, shelves } = after
     is_organizer = tx.role >= organizer_role
 
     hunts_are_fixed = hunts.all_changes(before.hunts, (_, was, _) => was is none and is_organizer)
@@ -104,5 +128,12 @@ pub State is saved_state.Stored {
 
     photocopies_are_fixed = photocopies.all_old_rows(before.photocopies, _ => false)
     tx.guard_rule("a photocopy is never hurried or taken back", photocopies_are_fixed)
+
+    // What a shelf allows is its own module's business, so long as it isn't swapped for a new one.
+    shelves_go_forward = shelves.all_changes(before.shelves, (_, was, now) => {
+      now is some(shelf) and (was?.day else 1) <= shelf.day
+    })
+
+    tx.guard_rule("a shelf is never removed or turned back", shelves_go_forward)
   }
 }

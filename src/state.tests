@@ -8,6 +8,12 @@ fn hunt_named(name: Name) -> Hunt {
 
 fn team_named(name: Name) -> Team { Team { name, branch: :corrin } }
 
+fn shelf_on(day: Day) -> Shelf {
+  var shelf = Shelf([:corrin])
+  shelf.advance_to(day)
+  shelf
+}
+
 // Whether the rules let that member make this edit to a small game. Olga is the organizer.
 fn is_allowed(member: Str, make_edit: fn(edit State)) -> Bool {
   var before = State {}
@@ -17,6 +23,7 @@ fn is_allowed(member: Str, make_edit: fn(edit State)) -> Bool {
   before.players.insert(("ann", "march"), "owls")
   before.players.insert(("bo", "march"), "moths")
   before.photocopies.insert(("owls", 1, 10), Photocopy { arrives: 3 })
+  before.shelves.insert(("march", 1), shelf_on(5))
 
   role = if member == "olga" { organizer_role } else { 0 }
   var after = copy before, tx = saved_state.fake_tx(member, Moment.epoch(), role)
@@ -68,4 +75,10 @@ test "a team can make 2,000 requests" {
   state.teams.insert(("march", "owls"), team_named("Owls"))
   for _ in 0..2_000 { state.charge_request("march", "owls") }
   expect state.charge_request("march", "owls") fails error.Error { status: 409, .. }
+}
+
+test "a shelf is never removed or turned back" {
+  expect is_allowed("ann", state => state.shelves.put(("march", 1), shelf_on(6)))
+  expect not is_allowed("ann", state => state.shelves.put(("march", 1), shelf_on(4)))
+  expect not is_allowed("ann", state => state.shelves.remove(("march", 1)))
 }
