@@ -15,6 +15,13 @@ fn has_book(state: State, player: Player, edition: Int, today: Day) -> Bool {
   state.shelf(player.hunt_id, edition, today).is_in_hand(player.team_id)
 }
 
+// Whether that page has ever reached the team, alone or in its book.
+pub fn has_received(state: State, player: Player, link: Link, today: Day) -> Bool {
+  if not state.catalog(player.hunt_id).has_page(link) { return false }
+  has_photocopy(state, player, link, today)
+    or state.shelf(player.hunt_id, link.edition, today).has_reached(player.team_id)
+}
+
 pub fn read_page(state: State, player: Player, link: Link, today: Day) -> Page {
   catalog = state.catalog(player.hunt_id)
   edition = error.found(catalog.editions.get(link.edition))

@@ -14,6 +14,7 @@ import ./hunts
 import ./loans
 import ./photocopies
 import ./reading
+import ./results
 import ./search
 import ./state { database, organizer_role }
 import ./teams
@@ -26,6 +27,7 @@ fn add_routes(edit router: http.Router<Text>) {
   photocopies.add_routes(edit router)
   loans.add_routes(edit router)
   reading.add_routes(edit router)
+  results.add_routes(edit router)
   router.health("/healthz", () => true)
 }
 

@@ -2,6 +2,7 @@
 import server/access_test { Customer }
 import server/request_search
 import server/scenarios { day, move_clock, wait }
+import ./catalog { Link }
 import ./scenes { Game, sign_up, with_hunt }
 
 // A customer is a team here, and all of them play in the same hunt.
@@ -18,6 +19,7 @@ fn set_up_customer(name: Str) -> Customer {
   _ = team.get("/editions/1/index")
   _ = team.post("/loans/1/renewal", "")
   _ = team.read_page(1, 10)
+  _ = team.submit([Link { edition: 1, page: 10 }])
 
   Customer {
     people: [team.client],
@@ -33,6 +35,8 @@ test "each route keeps teams apart" with scenarios {
     :shared("GET /hunts"),
     :shared("GET /hunts/:hunt"),
     :shared_reply("GET /hunts/:hunt/clue"),
+    :shared("GET /hunts/:hunt/standings"),
+    :shared("GET /hunts/:hunt/solution"),
     :shared("GET /hunts/:hunt/editions"),
     :shared("GET /hunts/:hunt/editions/:edition"),
   ])

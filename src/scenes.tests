@@ -1,6 +1,7 @@
 // What the scenario tests share. They run the real server on a simulated network, disk and clock.
 import json
 import server/scenarios { Reply, TestClient, anonymous, as_user }
+import ./catalog { Link }
 import ./main
 
 pub fn with_server(scene: fn()) {
@@ -65,4 +66,8 @@ pub fn Side.borrow(self, edition: Int) -> Reply {
 
 pub fn Side.give_back(self, edition: Int) -> Reply {
   @client.delete("{@hunt_path}/loans/{edition}")
+}
+
+pub fn Side.submit(self, chain: [Link]) -> Reply {
+  @post("/submissions", "\{\"chain\":{json.encode(chain)}}")
 }

@@ -6,18 +6,16 @@ import server/store
 import ./branches { Branch }
 import ./calendar { Day, Schedule }
 import ./catalog { Catalog }
+import ./scoring { Score }
 import ./shelf { Shelf }
 
 pub const organizer_role = 1
-
-// This only bounds what a team can store. A hunt takes about thirty.
-const max_requests = 2_000
 
 pub type Name = Text where 1 <= it.size <= 200 and not it.is_blank()
 
 pub data Hunt { name: Name, schedule: Schedule }
 
-pub data Team { name: Name, branch: Branch, requests: Size = 0 }
+pub data Team { name: Name, branch: Branch, score: Score = Score {} }
 
 pub data Photocopy { arrives: Int }
 
@@ -77,15 +75,35 @@ pub fn State.shelves_with(self, hunt_id: Str, team_id: Str, today: Day) -> List<
   found
 }
 
-// Counts a request for a page or a loan against the team.
-pub fn State.charge_request(edit self, hunt_id: Str, team_id: Str) {
-  var team = @teams.get((hunt_id, team_id)) else panic("a team is never removed")
-  if team.requests >= max_requests {
-    fail error.conflict("Your team has used all of its requests.", code: "no_requests_left")
+// A team that has finished has no more use for its books, or for its places in line.
+pub fn State.return_all_books(edit self, hunt_id: Str, team_id: Str, today: Day) {
+  for (edition, held) in @shelves_with(hunt_id, team_id, today) {
+    var shelf = held
+    shelf.leave(team_id) catch _ { panic("the team is in this shelf's line") }
+    @shelves.put((hunt_id, edition), shelf)
   }
+}
 
-  team.requests += 1
+// Changes a team's score and returns it. Fails with 409 if the change is refused.
+pub fn State.change_score(
+  edit self,
+  hunt_id: Str,
+  team_id: Str,
+  change: fn(edit Score) fails scoring.Refusal,
+) -> Score {
+  var team = @teams.get((hunt_id, team_id)) else panic("a team is never removed")
+  change(edit team.score) catch refusal { fail error_for(refusal) }
   @teams.put((hunt_id, team_id), team)
+  team.score
+}
+
+table error_for(refusal: scoring.Refusal) -> error.Error {
+  :already_solved   => error.conflict("Your team has solved this hunt.", code: "already_solved")
+  :no_requests_left => error.conflict("Your team has no requests left.", code: "no_requests_left")
+}
+
+pub fn State.charge_request(edit self, hunt_id: Str, team_id: Str) {
+  _ = @change_score(hunt_id, team_id, score => score.count_request())
 }
 
 // Takes someone who closed their account off their teams. What they did there stays the team's.
@@ -125,6 +143,9 @@ pub State is saved_state.Stored {
     })
 
     tx.guard_rule("only its own players change a team's score", only_own_team)
+
+    results_are_final = teams.all_old_rows(before.teams, team => team.score.finish is none)
+    tx.guard_rule("a team's result is final", results_are_final)
 
     photocopies_are_fixed = photocopies.all_old_rows(before.photocopies, _ => false)
     tx.guard_rule("a photocopy is never hurried or taken back", photocopies_are_fixed)

@@ -20,6 +20,9 @@ fn is_allowed(member: Str, make_edit: fn(edit State)) -> Bool {
   before.hunts.insert("march", hunt_named("March"))
   before.teams.insert(("march", "owls"), team_named("Owls"))
   before.teams.insert(("march", "moths"), team_named("Moths"))
+  won = Score { finish: scoring.Finish { day: 15, at: Moment.epoch() } }
+  before.teams.insert(("march", "wrens"), Team { ..team_named("Wrens"), score: won })
+  before.players.insert(("di", "march"), "wrens")
   before.players.insert(("ann", "march"), "owls")
   before.players.insert(("bo", "march"), "moths")
   before.photocopies.insert(("owls", 1, 10), Photocopy { arrives: 3 })
@@ -81,4 +84,8 @@ test "a shelf is never removed or turned back" {
   expect is_allowed("ann", state => state.shelves.put(("march", 1), shelf_on(6)))
   expect not is_allowed("ann", state => state.shelves.put(("march", 1), shelf_on(4)))
   expect not is_allowed("ann", state => state.shelves.remove(("march", 1)))
+}
+
+test "a team's result is final" {
+  expect not is_allowed("di", state => state.teams.put(("march", "wrens"), team_named("Wrens")))
 }

@@ -31,7 +31,7 @@ fn view(state: State, accounts: Members, id: Str, team: Team) -> TeamView {
     name: team.name,
     branch: team.branch,
     players: players.sorted(),
-    requests: team.requests,
+    requests: team.score.requests,
   }
 }
 

@@ -1,0 +1,100 @@
+// The routes by which a team submits its chain, and everyone sees how the hunt came out.
+import error
+import json { Json }
+import server/http { Request, Response, SignedIn }
+import server/verbs { Verbs }
+import ./access
+import ./catalog { Link }
+import ./desk
+import ./footnotes
+import ./scoring { Finish }
+import ./state { database }
+
+pub fn add_routes(edit router: http.Router<Text>) {
+  router.write("POST /hunts/:hunt/submissions", submit)
+  router.read("GET /hunts/:hunt/standings", show_standings)
+  router.read("GET /hunts/:hunt/solution", show_solution)
+}
+
+type Chain = List<Link> where 1 <= it.size <= 100
+data Submission is Json { chain: Chain }
+
+// This doesn't say which link is wrong.
+data Verdict is Json { correct: Bool, points: Int? }
+
+fn submit(caller: SignedIn<Text>, request: Request, hunt: Str, submission: Submission) -> Response {
+  database.write(request, caller, (state, tx) => {
+    player = access.writer(state, tx, hunt)
+    today = player.today(tx.now)
+
+    // This comes before any look at the answer, so a refusal costs nothing and tells nothing.
+    if not submission.chain.all(link => desk.has_received(state, player, link, today)) {
+      fail error.conflict(
+        "A chain can only cite pages that have reached your team.",
+        code: "not_received",
+      )
+    }
+
+    answer = state.catalog(hunt).chain
+    score = state.change_score(hunt, player.team_id, it => {
+      it.judge(submission.chain, answer, Finish { day: today, at: tx.now })
+    })
+
+    correct = score.finish is not none
+    if correct { state.return_all_books(hunt, player.team_id, today) }
+    http.json_of(200, Verdict { correct, points: score.points() })
+  })
+}
+
+data Standing is Json {
+  rank: Int?,
+  team: Text,
+  points: Int?,
+  solved_on_day: Int?,
+  requests: Int,
+  wrong_chains: Int,
+}
+
+data Standings is Json { standings: List<Standing> }
+
+fn show_standings(_: SignedIn<Text>, request: Request, hunt: Str) -> Standings {
+  database.read(request, state => {
+    _ = error.found(state.hunts.get(hunt))
+    teams = state.teams.all().under(hunt).values()
+    standings = teams.map(team => {
+      score = team.score
+      Standing {
+        rank: score.finish.map(_ => 1 + teams.count(rival => rival.score.is_ahead_of(score))),
+        team: team.name,
+        points: score.points(),
+        solved_on_day: score.finish?.day,
+        requests: score.requests,
+        wrong_chains: score.wrong_chains,
+      }
+    })
+
+    Standings { standings: standings.sorted_by(it => (it.rank else Int.max_value(), it.team)) }
+  })
+}
+
+data SolutionLink is Json { edition: Int, page: Int, citation: Text, quotation: Text }
+data Solution is Json { chain: List<SolutionLink> }
+
+fn show_solution(_: SignedIn<Text>, request: Request, hunt: Str) -> Solution {
+  now = Clock.now()
+  database.read(request, state => {
+    if error.found(state.hunts.get(hunt)).schedule.phase_at(now) is not :over {
+      fail error.conflict("The solution is shown once the hunt is over.", code: "not_over")
+    }
+
+    catalog = state.catalog(hunt)
+    chain = catalog.chain.map(link => {
+      edition = catalog.editions[link.edition]
+      passage = edition.passage_on(link.page) else panic("a chain's link has its passage")
+      citation = footnotes.cite(edition, link.page, :intact).printed()
+      SolutionLink { edition: link.edition, page: link.page, citation, quotation: passage.wording }
+    })
+
+    Solution { chain }
+  })
+}

@@ -1,0 +1,40 @@
+// How a chain is judged, and how teams are ranked. Fewer points are better.
+import ./calendar { Day }
+import ./catalog { Link }
+
+const points_per_day = 3
+const points_per_wrong_chain = 10
+
+// This only bounds what a team can store. A hunt takes about thirty.
+const max_requests = 2_000
+
+pub data Finish { day: Day, at: Moment }
+pub data Score { requests: Size = 0, wrong_chains: Size = 0, finish: Finish? = none }
+
+pub type Refusal = already_solved | no_requests_left
+
+// Counts a request for a page or a loan.
+pub fn Score.count_request(edit self) {
+  if @finish is not none { fail Refusal.already_solved }
+  if @requests >= max_requests { fail Refusal.no_requests_left }
+  @requests += 1
+}
+
+// Finishes the hunt if the chain is right. Each link has to name the very edition that was cited.
+pub fn Score.judge(edit self, chain: [Link], answer: [Link], now: Finish) {
+  if @finish is not none { fail Refusal.already_solved }
+  if chain == answer { @finish = now } else { @wrong_chains += 1 }
+}
+
+// A team has none until it has solved the hunt.
+pub fn Score.points(self) -> Int? {
+  finish = try @finish
+  finish.day * points_per_day + @requests + @wrong_chains * points_per_wrong_chain
+}
+
+// Of two teams with equal points, the one that finished first is ahead.
+pub fn Score.is_ahead_of(self, rival: Score) -> Bool {
+  (some(points), some(finish)) = (@points(), @finish) else return false
+  (some(rival_points), some(rival_finish)) = (rival.points(), rival.finish) else return true
+  (points, finish.at) < (rival_points, rival_finish.at)
+}
