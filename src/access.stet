@@ -12,8 +12,11 @@ pub fn reader(state: State, caller: SignedIn<Text>, hunt_id: Str) -> Player {
   player(state, caller.id, hunt_id)
 }
 
-// The player whom a change is for.
-pub fn writer(state: State, tx: Tx, hunt_id: Str) -> Player { player(state, tx.user_id, hunt_id) }
+// The player whom a change is for. The hunt can't go back to before the day of that change.
+pub fn writer(edit state: State, tx: Tx, hunt_id: Str) -> Player {
+  _ = state.mark_time(hunt_id, tx.now)
+  player(state, tx.user_id, hunt_id)
+}
 
 fn player(state: State, member_id: Str, hunt_id: Str) -> Player {
   hunt = error.found(state.hunts.get(hunt_id))
@@ -25,7 +28,7 @@ fn player(state: State, member_id: Str, hunt_id: Str) -> Player {
 
 // Fails unless the hunt is running.
 pub fn Player.today(self, now: Moment) -> Day {
-  match @hunt.schedule.phase_at(now) {
+  match @hunt.phase_at(now) {
     :upcoming => fail error.conflict("The hunt hasn't started.", code: "not_started")
     :running(day) => day
     :over => fail error.conflict("The hunt is over.", code: "hunt_over")

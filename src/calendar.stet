@@ -5,6 +5,16 @@ pub const last_day = 30
 pub type Day = Int where 1 <= it <= last_day
 pub type Phase = upcoming | running(Day) | over
 
+pub fn Phase.is_before(self, other: Phase) -> Bool { @position() < other.position() }
+
+fn Phase.position(self) -> Int {
+  match self {
+    :upcoming => 0
+    :running(day) => day
+    :over => last_day + 1
+  }
+}
+
 // A hunt's day is a real one, unless the organizer shortens it for a rehearsal.
 pub type DaySeconds = Int where 1 <= it <= 86_400
 

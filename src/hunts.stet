@@ -27,7 +27,7 @@ type Status = upcoming | running | over
 
 fn view(id: Str, hunt: Hunt, now: Moment) -> HuntView {
   Schedule { starts, day_seconds } = hunt.schedule
-  (status, day): (Status, Int?) = match hunt.schedule.phase_at(now) {
+  (status, day): (Status, Int?) = match hunt.phase_at(now) {
     :upcoming => (:upcoming, none)
     :running(today) => (:running, some(today))
     :over => (:over, none)
@@ -55,7 +55,7 @@ fn create(organizer: Staff<Text>, request: Request, new: NewHunt) -> Response {
     hunt = Hunt { name: new.name, schedule: Schedule { starts, day_seconds: new.day_seconds } }
     state.hunts.insert(id, hunt)
     state.catalogs.insert(id, catalog)
-    Created(view(id, hunt, tx.now)).respond()
+    Created(view(id, state.mark_time(id, tx.now), tx.now)).respond()
   })
 }
 

@@ -1,5 +1,5 @@
-import server/scenarios { move_clock }
-import ./scenes { organizer, sign_up, with_server }
+import server/scenarios { day, move_clock }
+import ./scenes { Game, organizer, sign_up, with_hunt, with_server }
 
 with scenarios
 
@@ -39,5 +39,18 @@ test "a hunt is upcoming, then runs, and then is over" {
     move_clock(28h)
     expect ann.get(path).text_at("status") == "over"
     expect ann.get("/hunts/nothing").status() == 404
+  })
+}
+
+test "a hunt doesn't go back when the clock does" {
+  with_hunt(() => {
+    ann = Game.current().add_team("ann")
+    move_clock(-1h)
+    expect ann.get("/clue").status() == 200
+
+    move_clock(day * 3)
+    _ = ann.request_page(1, 10)
+    move_clock(day * -2)
+    expect ann.get("").int_at("day") == 3
   })
 }

@@ -65,7 +65,7 @@ data NewLoan is Json { edition: Int }
 
 fn create(caller: SignedIn<Text>, request: Request, hunt: Str, new: NewLoan) -> Response {
   database.write(request, caller, (state, tx) => {
-    player = access.writer(state, tx, hunt)
+    player = access.writer(edit state, tx, hunt)
     shelf = change_shelf(
       edit state,
       player,
@@ -80,7 +80,7 @@ fn create(caller: SignedIn<Text>, request: Request, hunt: Str, new: NewLoan) -> 
 
 fn renew(caller: SignedIn<Text>, request: Request, hunt: Str, edition: Int) -> Response {
   database.write(request, caller, (state, tx) => {
-    player = access.writer(state, tx, hunt)
+    player = access.writer(edit state, tx, hunt)
     shelf = change_shelf(edit state, player, edition, tx.now, it => it.renew(player.team_id))
     http.json_of(200, view(player, edition, shelf))
   })
@@ -88,7 +88,7 @@ fn renew(caller: SignedIn<Text>, request: Request, hunt: Str, edition: Int) -> R
 
 fn give_back(caller: SignedIn<Text>, request: Request, hunt: Str, edition: Int) -> Response {
   database.write(request, caller, (state, tx) => {
-    player = access.writer(state, tx, hunt)
+    player = access.writer(edit state, tx, hunt)
     _ = change_shelf(edit state, player, edition, tx.now, it => it.leave(player.team_id))
     http.empty(204)
   })

@@ -1,9 +1,10 @@
 // Tests of the server as a whole. They find each route by themselves.
+import tasks
 import server/access_test { Customer }
 import server/request_search
-import server/scenarios { day, move_clock, wait }
+import server/scenarios { Reply, day, move_clock, wait }
 import ./catalog { Link }
-import ./scenes { Game, sign_up, with_hunt }
+import ./scenes { Game, Side, sign_up, with_hunt }
 
 // A customer is a team here, and all of them play in the same hunt.
 fn set_up_customer(name: Str) -> Customer {
@@ -15,7 +16,9 @@ fn set_up_customer(name: Str) -> Customer {
   _ = sign_up("{name}3").call("DELETE", "/me", "password={name}3+password", :form)
   _ = team.request_page(1, 10)
   _ = team.borrow(1)
+  rehearsal = game.olga.post("/hunts", `{"name":"Rehearsal","day_seconds":1}`).text_at("id")
   move_clock(day * 5)
+  _ = game.olga.post("/hunts/{rehearsal}/solution", "")
   _ = team.get("/editions/1/index")
   _ = team.post("/loans/1/renewal", "")
   _ = team.read_page(1, 10)
@@ -24,7 +27,7 @@ fn set_up_customer(name: Str) -> Customer {
   Customer {
     people: [team.client],
     staff: [game.olga],
-    staff_only: ["POST /hunts", "/hunts/:hunt/teams/*"],
+    staff_only: ["POST /hunts", "POST /hunts/:hunt/solution", "/hunts/:hunt/teams/*"],
     leavers: [(spare, game.olga.new_request("DELETE", spare_place, ""))],
   }
 }
@@ -54,5 +57,40 @@ test "an old session needs the password to delete the account" with scenarios {
     wait(day)
     expect ann.delete("/me").status() == 403
     expect ann.call("DELETE", "/me", `{"password":"ann password"}`).status() == 204
+  })
+}
+
+// Requests 0 and 1 are for pages, and request 2 is for a book.
+fn send_request(team: Side, number: Int) -> Reply {
+  keyed = Side { ..team, client: team.client.with_header("idempotency-key", "key-{number}") }
+  if number < 2 { keyed.request_page(1, 10 + number) } else { keyed.borrow(1) }
+}
+
+// This runs with a crash, a power loss, a full disk or a failed sync at each write in turn.
+test "whatever fails, a team is charged for just what it gets, and a retry costs nothing more"
+    with scenarios {
+  set_time_limit(120s)
+  with_hunt(() => {
+    ann = Game.current().add_team("ann")
+    replies = simulate(() => tasks.map_index(3, number => send_request(ann, number)))
+    saved =
+      ann.get("/photocopies").int_at("photocopies.size") + ann.get("/loans").int_at("loans.size")
+    expect ann.requests() == saved and saved >= replies.count(reply => reply.end is :status(201))
+
+    retries = tasks.map_index(3, number => send_request(ann, number))
+    expect retries.all(reply => reply.status() == 201) and ann.requests() == 3
+  })
+}
+
+test "a rival can't tell which books a team is after" with scenarios {
+  with_hunt(() => {
+    game = Game.current()
+    (ann, bo) = (game.add_team("ann"), game.add_team("bo"))
+    paths = ["/editions", "/editions/1", "/editions/1/pages/10", "/loans", "/photocopies", "/team"]
+    before = paths.map(path => bo.get(path).body)
+
+    expect ann.request_page(1, 10).status() == 201 and ann.borrow(1).status() == 201
+    move_clock(day * 5)
+    expect paths.map(path => bo.get(path).body) == before
   })
 }

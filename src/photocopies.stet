@@ -28,7 +28,7 @@ fn view(player: Player, link: Link, photocopy: Photocopy, today: Day) -> Photoco
 
 fn create(caller: SignedIn<Text>, request: Request, hunt: Str, link: Link) -> Response {
   database.write(request, caller, (state, tx) => {
-    player = access.writer(state, tx, hunt)
+    player = access.writer(edit state, tx, hunt)
     today = player.today(tx.now)
     if not state.catalog(hunt).has_page(link) {
       fail error.bad_request("The catalog has no such page.", code: "no_such_page")

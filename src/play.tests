@@ -2,7 +2,7 @@
 import json { Json }
 import server/scenarios { Reply, day, move_clock }
 import ./catalog { Link }
-import ./scenes { Game, Side, organizer, with_hunt }
+import ./scenes { Game, Side, organizer, with_hunt, with_server }
 
 with scenarios
 
@@ -74,13 +74,14 @@ fn trace_quotation(team: Side, borrows: Bool) -> List<Link> {
   }
 }
 
-type EarlierHunts = Int where 0 <= it <= 3
+type Logins = Int where 0 <= it <= 15
 
-// Earlier hunts use up random numbers, so that this one gets another catalog.
-test "a team can follow a hunt to its source" (borrows: Bool, earlier_hunts: EarlierHunts) {
+// Logins use up random numbers, so each count of them leads to another catalog.
+test "a team can follow a hunt to its source" (borrows: Bool, logins: Logins) {
   set_time_limit(120s)
-  with_hunt(() => {
-    for _ in 0..earlier_hunts { _ = organizer().post("/hunts", `{"name":"Another"}`) }
+  with_server(() => {
+    for _ in 0..logins { _ = organizer() }
+    _ = organizer().post("/hunts", `{"name":"March"}`)
     ann = Game.current().add_team("ann")
     chain = trace_quotation(ann, borrows)
     expect ann.submit(chain).json_at("correct") == "true"
@@ -132,6 +133,7 @@ test "a chain through another edition is wrong, and finishing returns a team's b
     expect standings.int_at("standings.1.rank") == 2
 
     move_clock(day * 30)
+    expect organizer().post("{game.path}/solution", "").status() == 204
     solution = scenes.log_in("cy").get("{game.path}/solution")
     expect json.decode<List<Link>>(solution.json_at("chain")) == chain
   })

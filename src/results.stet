@@ -1,7 +1,7 @@
 // The routes by which a team submits its chain, and everyone sees how the hunt came out.
 import error
 import json { Json }
-import server/http { Request, Response, SignedIn }
+import server/http { Request, Response, SignedIn, Staff }
 import server/verbs { Verbs }
 import ./access
 import ./catalog { Link }
@@ -13,6 +13,7 @@ import ./state { database }
 pub fn add_routes(edit router: http.Router<Text>) {
   router.write("POST /hunts/:hunt/submissions", submit)
   router.read("GET /hunts/:hunt/standings", show_standings)
+  router.write("POST /hunts/:hunt/solution", publish_solution)
   router.read("GET /hunts/:hunt/solution", show_solution)
 }
 
@@ -24,7 +25,7 @@ data Verdict is Json { correct: Bool, points: Int? }
 
 fn submit(caller: SignedIn<Text>, request: Request, hunt: Str, submission: Submission) -> Response {
   database.write(request, caller, (state, tx) => {
-    player = access.writer(state, tx, hunt)
+    player = access.writer(edit state, tx, hunt)
     today = player.today(tx.now)
 
     // This comes before any look at the answer, so a refusal costs nothing and tells nothing.
@@ -77,14 +78,24 @@ fn show_standings(_: SignedIn<Text>, request: Request, hunt: Str) -> Standings {
   })
 }
 
+// The clock alone doesn't reveal the solution, since a wrong clock could do that in mid-hunt.
+fn publish_solution(organizer: Staff<Text>, request: Request, hunt: Str) -> Response {
+  database.write(request, organizer, (state, tx) => {
+    if state.mark_time(hunt, tx.now).reached is not :over {
+      fail error.conflict("The hunt isn't over.", code: "not_over")
+    }
+
+    http.empty(204)
+  })
+}
+
 data SolutionLink is Json { edition: Int, page: Int, citation: Text, quotation: Text }
 data Solution is Json { chain: List<SolutionLink> }
 
 fn show_solution(_: SignedIn<Text>, request: Request, hunt: Str) -> Solution {
-  now = Clock.now()
   database.read(request, state => {
-    if error.found(state.hunts.get(hunt)).schedule.phase_at(now) is not :over {
-      fail error.conflict("The solution is shown once the hunt is over.", code: "not_over")
+    if error.found(state.hunts.get(hunt)).reached is not :over {
+      fail error.conflict("The solution hasn't been published.", code: "not_published")
     }
 
     catalog = state.catalog(hunt)

@@ -29,10 +29,17 @@ test "not even the organizer sees the solution until it's too late to submit it"
     move_clock(day * 29)
     (olga, ann) = (scenes.organizer(), Game.current().add_team("ann"))
     move_clock(day - 1m)
-    expect olga.get("{game.path}/solution").text_at("error") == "not_over"
+    expect olga.post("{game.path}/solution", "").text_at("error") == "not_over"
+    expect olga.get("{game.path}/solution").text_at("error") == "not_published"
 
     move_clock(1m)
+    expect ann.submit([Link { edition: 1, page: 10 }]).text_at("error") == "hunt_over"
+    expect ann.get("/solution").text_at("error") == "not_published"
+    expect ann.post("/solution", "").status() == 403
+    expect olga.post("{game.path}/solution", "").status() == 204
     expect ann.get("/solution").int_at("chain.size") == 7
+
+    move_clock(-1h)
     expect ann.submit([Link { edition: 1, page: 10 }]).text_at("error") == "hunt_over"
   })
 }

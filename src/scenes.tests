@@ -32,10 +32,11 @@ pub fn with_hunt(scene: fn()) {
   })
 }
 
-// The hunt that `with_hunt` set up.
+// The server's first hunt, as `with_hunt` sets up. The list has the newest first.
 pub fn Game.current() -> Game {
   olga = organizer()
-  Game { olga, path: "/hunts/{olga.get("/hunts").text_at("hunts.0.id")}" }
+  hunts = olga.get("/hunts")
+  Game { olga, path: "/hunts/{hunts.text_at("hunts.{hunts.int_at("hunts.size") - 1}.id")}" }
 }
 
 pub fn Game.add_team(self, name: Str, branch: Str = "alderwick") -> Side {

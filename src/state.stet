@@ -4,7 +4,7 @@ import unicode
 import server/saved_state { Tx }
 import server/store
 import ./branches { Branch }
-import ./calendar { Day, Schedule }
+import ./calendar { Day, Phase, Schedule }
 import ./catalog { Catalog }
 import ./scoring { Score }
 import ./shelf { Shelf }
@@ -13,7 +13,17 @@ pub const organizer_role = 1
 
 pub type Name = Text where 1 <= it.size <= 200 and not it.is_blank()
 
-pub data Hunt { name: Name, schedule: Schedule }
+pub data Hunt {
+  name: Name,
+  schedule: Schedule,
+  reached: Phase = :upcoming,  // As of its latest change. It's :over once the solution is out.
+}
+
+// If the machine's clock is set back, a hunt waits where it was for the clock to catch up.
+pub fn Hunt.phase_at(self, now: Moment) -> Phase {
+  by_clock = @schedule.phase_at(now)
+  if by_clock.is_before(@reached) { @reached } else { by_clock }
+}
 
 pub data Team { name: Name, branch: Branch, score: Score = Score {} }
 
@@ -53,6 +63,14 @@ pub const database = saved_state.Database<State>.new()
 
 // Fails with 404 if there's no such hunt.
 pub fn State.catalog(self, hunt_id: Str) -> Frozen<Catalog> { error.found(@catalogs.get(hunt_id)) }
+
+// Saves how far a hunt has come, and returns it. Fails with 404 if there's no such hunt.
+pub fn State.mark_time(edit self, hunt_id: Str, now: Moment) -> Hunt {
+  var hunt = error.found(@hunts.get(hunt_id))
+  hunt.reached = hunt.phase_at(now)
+  @hunts.put(hunt_id, hunt)
+  hunt
+}
 
 // An edition's shelf as it is today. Fails with 404 if there's no such edition.
 pub fn State.shelf(self, hunt_id: Str, edition: Int, today: Day) -> Shelf {
@@ -119,12 +137,20 @@ pub State is saved_state.Stored {
     State { hunts, catalogs, teams, players, photocopies, shelves } = after
     is_organizer = tx.role >= organizer_role
 
-    hunts_are_fixed = hunts.all_changes(before.hunts, (_, was, _) => was is none and is_organizer)
-      and catalogs.all_changes(
-        before.catalogs,
-        (id, _, _) => not before.hunts.has(id) and hunts.has(id),
-      )
-    tx.guard_rule("an organizer adds a hunt, and it never changes", hunts_are_fixed)
+    hunts_go_forward = hunts.all_changes(before.hunts, (_, was, now) => match (was, now) {
+      (none, _) => is_organizer
+      (some(earlier), some(later)) => Hunt { ..earlier, reached: later.reached } == later
+        and not later.reached.is_before(earlier.reached)
+      (some(_), none) => false
+    })
+
+    tx.guard_rule("an organizer adds a hunt, and its days only go forward", hunts_go_forward)
+
+    catalogs_are_fixed = catalogs.all_changes(
+      before.catalogs,
+      (id, _, _) => not before.hunts.has(id) and hunts.has(id),
+    )
+    tx.guard_rule("a catalog is saved with its hunt, and never changes", catalogs_are_fixed)
 
     teams_stay = teams.all_changes(before.teams, (_, was, now) => {
       now is not none and (was is not none or is_organizer)

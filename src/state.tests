@@ -3,7 +3,11 @@
 import ./invention
 
 fn hunt_named(name: Name) -> Hunt {
-  Hunt { name, schedule: Schedule { starts: Moment.epoch(), day_seconds: 60 } }
+  Hunt {
+    name,
+    schedule: Schedule { starts: Moment.epoch(), day_seconds: 60 },
+    reached: :running(1),
+  }
 }
 
 fn team_named(name: Name) -> Team { Team { name, branch: :corrin } }
@@ -35,11 +39,24 @@ fn is_allowed(member: Str, make_edit: fn(edit State)) -> Bool {
   tx.broken_rule is none
 }
 
-test "an organizer adds a hunt, and it never changes" {
+test "an organizer adds a hunt, and its days only go forward" {
   expect is_allowed("olga", state => state.hunts.insert("april", hunt_named("April")))
   expect not is_allowed("ann", state => state.hunts.insert("april", hunt_named("April")))
   expect not is_allowed("olga", state => state.hunts.put("march", hunt_named("April")))
+  expect is_allowed("ann", state => { _ = state.mark_time("march", Moment.from_seconds(600)) })
+  expect not is_allowed("olga", state => state.hunts.put("march", Hunt {
+    ..hunt_named("March"),
+    reached: :upcoming,
+  }))
+
+  expect not is_allowed("olga", state => {
+    _ = state.hunts.update("march", it => { it.schedule.day_seconds = 1 })
+  })
+
   expect not is_allowed("olga", state => state.hunts.remove("march"))
+}
+
+test "a catalog is saved with its hunt, and never changes" {
   expect not is_allowed(
     "olga",
     state => state.catalogs.put("march", Frozen.of(invention.invent(1))),
