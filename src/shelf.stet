@@ -24,8 +24,41 @@ pub type Shelf {
   free: List<Branch>,
   readers: Set<Text> = Set(),  // The teams that a copy has ever reached.
 }
+  // No team keeps a copy from a waiting rival for more than one loan period.
+  // allow(slow-guard): a line has at most one place for each of a hunt's teams
+  claim every holder in @line {
+    every rival in @line {
+      if holder.loan is some(loan) and rival.loan is none {
+        loan.due <= max(loan.sent, rival.since) + loan_days
+      }
+    }
+  }
+  // Nor does it get a second turn first. It has one place, and nobody behind a waiting team is
+  // served.
+  // allow(slow-guard): as above
+  claim every later in 0..@line.size {
+    every earlier in 0..later {
+      @line[earlier].team != @line[later].team
+        and (@line[earlier].loan is not none or @line[later].loan is none)
+    }
+  }
+  // No copy is ever overdue, or promised for more than a loan period from today.
+  claim every place in @line {
+    place.since <= @day and if place.loan is some(loan) { @day < loan.due <= @day + loan_days }
+  }
 
 pub Shelf is store.Row
+
+// Whether each of these places was there before, with the same loan if it had one.
+spec fn extends_no_loan(before: [Place], after: [Place]) -> Bool {
+  every place in after {
+    any was in before {
+      was.team == place.team
+        and was.since == place.since
+        and (was.loan is none or was.loan == place.loan)
+    }
+  }
+}
 
 pub fn Shelf.new(copies: [Branch]) -> Shelf { Shelf { free: copy copies } }
 
@@ -39,11 +72,15 @@ pub fn Shelf.has_reached(self, team: Str) -> Bool { @readers.has(team) }
 
 // A shelf never goes back, even if the clock does.
 pub fn Shelf.advance_to(edit self, today: Day) {
+  claim @day == max(old @day, today)
+  claim extends_no_loan(old @line, @line)
+
   while @day < today { @start_next_day() }
 }
 
 fn Shelf.start_next_day(edit self) {
   require @day < calendar.last_day
+  claim @day == old @day + 1 and extends_no_loan(old @line, @line)
 
   today = @day + 1
   for place in @line {
@@ -61,6 +98,8 @@ fn Place.is_due(self, today: Int) -> Bool { @loan is some(loan) and loan.due <= 
 
 // Sends each waiting team in turn the nearest free copy, for as long as there is one.
 fn Shelf.send_copies(edit self) {
+  claim extends_no_loan(old @line, @line)
+
   while @line.find_where(place => place.loan is none) is some(next) {
     to = @line[next].branch
     nearest = @free.find_min_by(home => (van_days(home, to), Int(home))) else return
@@ -75,6 +114,16 @@ fn Shelf.send_copies(edit self) {
 }
 
 pub fn Shelf.request(edit self, team: Str, branch: Branch) {
+  // A request joins the back of the line.
+  claim fails == (old @line).any(place => place.team == team)
+  claim if succeeds {
+    @line.map(place => place.team) == (old @line).map(place => place.team) + [team]
+  }
+
+  claim if succeeds {
+    extends_no_loan(old @line + [Place { team, branch, since: @day }], @line)
+  }
+
   if @place_of(team) is not none { fail Refusal.already_requested }
 
   @line.push(Place { team, branch, since: @day })
@@ -84,6 +133,8 @@ pub fn Shelf.request(edit self, team: Str, branch: Branch) {
 // The new period starts today, and not when the old one ends. Otherwise a rival who asked tomorrow
 // could wait for nearly two.
 pub fn Shelf.renew(edit self, team: Str) {
+  claim if (old @line).any(place => place.loan is none) { fails and @line == old @line }
+
   at = @line.find_where(place => place.team == team) else fail Refusal.not_requested
   loan = @line[at].loan else fail Refusal.not_in_hand
   if loan.arrives > @day { fail Refusal.not_in_hand }
@@ -94,6 +145,9 @@ pub fn Shelf.renew(edit self, team: Str) {
 
 // Returns the team's copy, or gives up its place if it's still waiting.
 pub fn Shelf.leave(edit self, team: Str) {
+  claim extends_no_loan(old @line, @line)
+  claim @line.all(place => place.team != team)
+
   at = @line.find_where(place => place.team == team) else fail Refusal.not_requested
   if @line.remove(at).loan is some(loan) { @free.push(loan.home) }
   @send_copies()
