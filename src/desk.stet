@@ -23,6 +23,12 @@ pub fn has_received(state: State, player: Player, link: Link, today: Day) -> Boo
 }
 
 pub fn read_page(state: State, player: Player, link: Link, today: Day) -> Page {
+  claim if succeeds {
+    (state.photocopies.row((player.team_id, link.edition, link.page)) is some(it)
+        and it.arrives <= today)
+      or has_book(state, player, link.edition, today)
+  }
+
   catalog = state.catalog(player.hunt_id)
   edition = error.found(catalog.editions.get(link.edition))
   if not edition.has_page(link.page) { fail error.not_found() }
@@ -36,6 +42,8 @@ pub fn read_page(state: State, player: Player, link: Link, today: Day) -> Page {
 
 // An index can't be photocopied, which is what makes a loan worth its wait.
 pub fn read_index(state: State, player: Player, edition: Int, today: Day) -> List<IndexEntry> {
+  claim if succeeds { has_book(state, player, edition, today) }
+
   if not has_book(state, player, edition, today) {
     fail error.forbidden("Your team doesn't have that book.", code: "not_in_hand")
   }

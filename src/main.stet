@@ -10,14 +10,21 @@ import server/http
 import server/members
 import server/saved_state
 import ./accounts
+import ./desk
 import ./hunts
 import ./loans
 import ./photocopies
+import ./printing
 import ./reading
 import ./results
 import ./search
 import ./state { database, organizer_role }
 import ./teams
+
+// Whatever routes are added, a book's pages and index are printed only once the desk has checked
+// that the team has them.
+claim never uses printing.page except [desk.read_page]
+claim never uses printing.index except [desk.read_index]
 
 fn add_routes(edit router: http.Router<Text>) {
   accounts.add_routes(edit router)

@@ -15,6 +15,9 @@ pub type Refusal = already_solved | no_requests_left
 
 // Counts a request for a page or a loan.
 pub fn Score.count_request(edit self) {
+  claim succeeds == (old @finish is none and old @requests < 2_000)
+  claim self == if succeeds { Score { ..old self, requests: old @requests + 1 } } else { old self }
+
   if @finish is not none { fail Refusal.already_solved }
   if @requests >= max_requests { fail Refusal.no_requests_left }
   @requests += 1
@@ -22,6 +25,15 @@ pub fn Score.count_request(edit self) {
 
 // Finishes the hunt if the chain is right. Each link has to name the very edition that was cited.
 pub fn Score.judge(edit self, chain: [Link], answer: [Link], now: Finish) {
+  claim fails == (old @finish is not none)
+  claim if fails { self == old self }
+  claim if succeeds {
+    (@finish is not none)
+      == (chain.size == answer.size and every at in 0..chain.size {
+        chain[at].edition == answer[at].edition and chain[at].page == answer[at].page
+      })
+  }
+
   if @finish is not none { fail Refusal.already_solved }
   if chain == answer { @finish = now } else { @wrong_chains += 1 }
 }

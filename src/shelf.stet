@@ -65,6 +65,10 @@ pub fn Shelf.new(copies: [Branch]) -> Shelf { Shelf { free: copy copies } }
 pub fn Shelf.place_of(self, team: Str) -> Place? { @line.first_where(place => place.team == team) }
 
 pub fn Shelf.is_in_hand(self, team: Str) -> Bool {
+  claim result == @line.any(place => {
+    place.team == team and place.loan is some(loan) and loan.arrives <= @day < loan.due
+  })
+
   @place_of(team)?.loan is some(loan) and loan.arrives <= @day
 }
 

@@ -95,8 +95,8 @@ pub fn State.shelves_with(self, hunt_id: Str, team_id: Str, today: Day) -> List<
 
 // A team that has finished has no more use for its books, or for its places in line.
 pub fn State.return_all_books(edit self, hunt_id: Str, team_id: Str, today: Day) {
-  for (edition, held) in @shelves_with(hunt_id, team_id, today) {
-    var shelf = held
+  for (edition, _) in @shelves_with(hunt_id, team_id, today) {
+    var shelf = @shelf(hunt_id, edition, today)
     shelf.leave(team_id) catch _ { panic("the team is in this shelf's line") }
     @shelves.put((hunt_id, edition), shelf)
   }
@@ -144,43 +144,55 @@ pub State is saved_state.Stored {
       (some(_), none) => false
     })
 
-    tx.guard_rule("an organizer adds a hunt, and its days only go forward", hunts_go_forward)
+    kept_hunts_go_forward =
+      tx.keeps_rule("an organizer adds a hunt, and its days only go forward", hunts_go_forward)
+    proved require kept_hunts_go_forward
 
     catalogs_are_fixed = catalogs.all_changes(
       before.catalogs,
       (id, _, _) => not before.hunts.has(id) and hunts.has(id),
     )
-    tx.guard_rule("a catalog is saved with its hunt, and never changes", catalogs_are_fixed)
+    kept_catalogs_are_fixed =
+      tx.keeps_rule("a catalog is saved with its hunt, and never changes", catalogs_are_fixed)
+    proved require kept_catalogs_are_fixed
 
     teams_stay = teams.all_changes(before.teams, (_, was, now) => {
       now is not none and (was is not none or is_organizer)
     })
 
-    tx.guard_rule("an organizer adds a team, and it's never removed", teams_stay)
+    kept_teams_stay = tx.keeps_rule("an organizer adds a team, and it's never removed", teams_stay)
+    proved require kept_teams_stay
 
     organizer_picks_players = players.all_changes(before.players, ((member_id, _), _, team_id) => {
       is_organizer or (team_id is none and member_id == tx.user_id)
     })
 
-    tx.guard_rule("only an organizer picks a team's players", organizer_picks_players)
+    kept_organizer_picks_players =
+      tx.keeps_rule("only an organizer picks a team's players", organizer_picks_players)
+    proved require kept_organizer_picks_players
 
     only_own_team = teams.all_changes(before.teams, ((hunt_id, team_id), was, _) => {
       was is none or before.players.get((tx.user_id, hunt_id)) == team_id
     })
 
-    tx.guard_rule("only its own players change a team's score", only_own_team)
+    kept_only_own_team = tx.keeps_rule("only its own players change a team's score", only_own_team)
+    proved require kept_only_own_team
 
     results_are_final = teams.all_old_rows(before.teams, team => team.score.finish is none)
-    tx.guard_rule("a team's result is final", results_are_final)
+    kept_results_are_final = tx.keeps_rule("a team's result is final", results_are_final)
+    proved require kept_results_are_final
 
     photocopies_are_fixed = photocopies.all_old_rows(before.photocopies, _ => false)
-    tx.guard_rule("a photocopy is never hurried or taken back", photocopies_are_fixed)
+    kept_photocopies_are_fixed =
+      tx.keeps_rule("a photocopy is never hurried or taken back", photocopies_are_fixed)
+    proved require kept_photocopies_are_fixed
 
-    // What a shelf allows is its own module's business, so long as it isn't swapped for a new one.
     shelves_go_forward = shelves.all_changes(before.shelves, (_, was, now) => {
       now is some(shelf) and (was?.day else 1) <= shelf.day
     })
 
-    tx.guard_rule("a shelf is never removed or turned back", shelves_go_forward)
+    kept_shelves_go_forward =
+      tx.keeps_rule("a shelf is never removed or turned back", shelves_go_forward)
+    proved require kept_shelves_go_forward
   }
 }
