@@ -1,10 +1,11 @@
-// The invented languages that books are translated into. Each respells English in its own way.
+// The invented languages that books are translated into. Each respells English in its own way,
+// with letters of a like sound so that the words can still be said.
 
 pub table Language | vowels: Str | consonants: Str         | ending: Str {
   english          | "aeiou"     | "bcdfghjklmnpqrstvwxyz" | ""
-  marrovian        | "oiaue"     | "vztpkrjgnlmbcsdlfvxiz" | "a"
-  ostrene          | "eauio"     | "pstvdlgcrnmfqlsrbuxez" | "e"
-  veldish          | "uoeai"     | "dkgvbrhtmnlfksjdwvzys" | "en"
+  marrovian        | "oiaue"     | "pgtvcrjcrmnbclsdfvzis" | "a"
+  ostrene          | "eauio"     | "vcdfgljqlnmbqrzpbuxes" | "e"
+  veldish          | "uoeai"     | "dkgvbjhklmnfkrstwvzys" | "en"
 }
 
 // Returns ASCII text as this language has it. Its longer words gain the language's ending.
@@ -28,4 +29,4 @@ fn Language.respell(self, letter: Str) -> Text {
 }
 
 expect Language.english.translate("On Tides, 2nd ed.") == "On Tides, 2nd ed."
-expect Language.marrovian.translate("On Tides, 2") == "Um Latida, 2"
+expect Language.marrovian.translate("On Tides, 2") == "Un Datisa, 2"
