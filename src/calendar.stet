@@ -5,7 +5,14 @@ pub const last_day = 30
 pub type Day = Int where 1 <= it <= last_day
 pub type Phase = upcoming | running(Day) | over
 
-pub fn Phase.is_before(self, other: Phase) -> Bool { @position() < other.position() }
+pub fn Phase.is_before(self, other: Phase) -> Bool {
+  claim result == match (self, other) {
+    (:running(day), :running(other_day)) => day < other_day
+    else => self != other and (self is :upcoming or other is :over)
+  }
+
+  @position() < other.position()
+}
 
 fn Phase.position(self) -> Int {
   match self {

@@ -29,6 +29,10 @@ pub fn read_page(state: State, player: Player, link: Link, today: Day) -> Page {
       or has_book(state, player, link.edition, today)
   }
 
+  claim if succeeds {
+    result == printing.page(state.catalog(player.hunt_id).editions[link.edition], link.page)
+  }
+
   catalog = state.catalog(player.hunt_id)
   edition = error.found(catalog.editions.get(link.edition))
   if not edition.has_page(link.page) { fail error.not_found() }
@@ -43,6 +47,9 @@ pub fn read_page(state: State, player: Player, link: Link, today: Day) -> Page {
 // An index can't be photocopied, which is what makes a loan worth its wait.
 pub fn read_index(state: State, player: Player, edition: Int, today: Day) -> List<IndexEntry> {
   claim if succeeds { has_book(state, player, edition, today) }
+  claim if succeeds {
+    result == printing.index(state.catalog(player.hunt_id).editions[edition])
+  }
 
   if not has_book(state, player, edition, today) {
     fail error.forbidden("Your team doesn't have that book.", code: "not_in_hand")
