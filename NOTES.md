@@ -24,3 +24,23 @@
    hunt is over.
 5. Only the true chain solves a hunt, and a team's result is final.
 6. A team is charged once for each request that it made, and never for a refused one or a rival's.
+
+## Other rules
+
+- A hunt's days count from its start, so everything due on a day arrives at that time of day.
+- A hunt can't be changed or removed, or start in the past. It takes up to 200 teams, even once
+  it's under way, and their names have to differ by more than case.
+- A member plays for one team in a hunt. What they did stays the team's if they leave it.
+- A team can make 2,000 requests. Asking again for a page, or for a book that it has or is waiting
+  for, is refused. Renewals are free, and canceling a loan refunds nothing.
+- A team is sent the nearest free copy. It's told how many teams are ahead of it, but not which.
+- A renewal needs the book in hand, and runs for seven days from that day.
+- A verdict doesn't say which link is wrong. A chain with a page that hasn't reached the team is
+  refused without a penalty.
+- A team that finishes gives up its loans and its places in line, and can request nothing more.
+- Of teams with equal points, the first to finish is ahead. Those that haven't finished have no rank.
+- The clue, requests and reading are open only while the hunt runs. Its catalog and standings are
+  always open to members, and the standings show each team's count of requests and wrong chains.
+- A search finds the records that contain all of its words, even as parts of words, in any case.
+- If the machine's clock is set back, a hunt stays on the day of its latest change until the clock
+  catches up.

@@ -1,4 +1,101 @@
 # Follow the Footnotes
 
-A library hunt, as an HTTP service. Teams trace a quotation to its source through invented books
-that take days to arrive on loan.
+A library hunt, as an HTTP service. Each hunt invents a catalog of some 330 editions and
+translations, and scatters their copies among five branches. Teams have thirty days to trace a
+famous quotation back to its first appearance, by requesting pages and loans and following the
+footnotes as the vans bring them.
+
+## Running it
+
+    stet build
+    ORGANIZER_NAME=olga ORGANIZER_PASSWORD='a long password' tmp/main
+
+It listens on `HOST` and `PORT` (127.0.0.1:8080), and keeps its data in the folder `DATA` (data).
+The organizer's account is made at the first start. This sets up a rehearsal with ten-second days:
+
+    api() { curl -s "127.0.0.1:8080$2" -H "Authorization: Bearer $1" "${@:3}"; }
+    field() { python3 -c "import json, sys; print(json.load(sys.stdin)['$1'])"; }
+    olga=$(curl -s 127.0.0.1:8080/login -d 'name=olga&password=a+long+password' | field token)
+    ann=$(curl -s 127.0.0.1:8080/join -d 'name=ann&password=another+password' | field token)
+
+    hunt=/hunts/$(api $olga /hunts --json '{"name": "Rehearsal", "day_seconds": 10}' | field id)
+    team=$(api $olga $hunt/teams --json '{"name": "Owls", "branch": "corrin"}' | field id)
+    api $olga $hunt/teams/$team/players/ann -X PUT
+
+    api $ann $hunt/clue
+    api $ann "$hunt/editions?q=bees"
+    api $ann $hunt/photocopies --json '{"edition": 12, "page": 34}'
+    sleep 20; api $ann $hunt/editions/12/pages/34
+
+## How to play
+
+The clue is a quotation and a footnote. Find the edition that the footnote cites, get that page,
+and read its own footnote. The wording drifts as you go back, but the quotation's first word
+doesn't. Submit every page that you were led to, from the clue's to the one with no footnote. Each
+has to have reached your team, alone or in its book.
+
+- **Editions differ.** Another edition or a translation has the passage on another page, and may
+  have dropped its footnote. A chain has to name the editions that were cited.
+- **Footnotes get garbled.** An author may be misspelled, a title given as `op. cit.`, an imprint
+  as `n.p., n.d.`, or a page as `14?`. The rest is true.
+- **A photocopy** of one page takes two days, even if the book is out, and is yours to keep.
+- **A loan** gets you every page and the index. It takes three days from your own branch, and one
+  more for each stop on the ring Alderwick, Brayford, Corrin, Dunmere, Eastholm. Teams are served
+  in the order that they asked. A copy goes back by itself seven days after it was sent, unless you
+  renew it, which you can't while a rival waits.
+- **The fewest points win.** It's 3 for each day up to the one you finish on, 1 for each photocopy
+  or loan requested, and 10 for each wrong chain.
+
+## Routes
+
+All but `/join`, `/login` and `/healthz` need a bearer token. A write that repeats an
+`Idempotency-Key` header gets its first reply again. An error is `{"error", "message"}`.
+
+| Route | Who | What it's for |
+|-|-|-|
+| `POST /join`, `POST /login` | anyone | `{name, password}` gets a token |
+| `POST /logout`, `DELETE /me` | member | Leaving. An old session has to send `{password}` to close its account |
+| `POST /hunts` | organizer | `{name, starts?, day_seconds?}`, by default now and with real days |
+| `GET /hunts?from=`, `GET /hunts/:hunt` | member | Hunts, and which day they're on |
+
+The rest are under `/hunts/:hunt`.
+
+| Route | Who | What it's for |
+|-|-|-|
+| `POST /teams`, `GET /teams` | organizer | `{name, branch}` enters a team |
+| `PUT`, `DELETE /teams/:team/players/:name` | organizer | Who plays for it |
+| `GET /editions?q=&from=&limit=`, `GET /editions/:edition` | member | The catalog. Pass a reply's `next` as `from` |
+| `GET /team`, `GET /clue` | player | Your team, and the opening clue |
+| `POST /photocopies`, `GET /photocopies` | player | `{edition, page}` |
+| `POST /loans`, `GET /loans` | player | `{edition}` |
+| `POST /loans/:edition/renewal`, `DELETE /loans/:edition` | player | Renewing, and returning or canceling |
+| `GET /editions/:edition/pages/:page`, `GET /editions/:edition/index` | player | Reading |
+| `POST /submissions` | player | `{chain: [{edition, page}, …]}` |
+| `GET /standings` | member | Ranks and points |
+| `POST /solution`, then `GET /solution` | organizer, then member | Publishing the answer once the hunt is over |
+
+## How sure it is
+
+**Proved**
+- In a book's line, no loan runs more than one loan period past the later of its sending and a waiting
+  rival's request. A team has one place and joins at the back, and nobody behind a waiting team
+  has a copy. Only a renewal extends a loan, and it's refused while anyone waits.
+- A page is printed only for a team whose photocopy has arrived or that has the book in hand, and
+  an index only for the second. Finding the caller's team, today's day and the book's line is only
+  tested.
+- Judging accepts a chain if and only if it has the hunt's own editions and pages, in order.
+- No route changes a catalog, a photocopy or a finished team's result, or turns back the day that a
+  hunt has saved. Only an organizer adds hunts, teams and players, and only a team's own players
+  change its score.
+
+**Checked each time a hunt is invented**
+- Its chain can be followed from the clue, by photocopies alone, in half the month, and it ends at
+  the quotation's oldest printing. No two editions of a work have a passage on the same page.
+
+**Only tested**
+- That the printed footnotes and the search are enough to win. A test player does it from the
+  replies' text.
+- That copies pass down the line on the right days, and none sits idle while a team waits.
+- That a team is charged once for each request, through crashes, retries and races.
+- The points and ranks, the need to have received a chain's pages, and that the clue, the solution
+  and a rival's requests stay hidden.
