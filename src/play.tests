@@ -20,7 +20,7 @@ fn places_to_look(team: Side, footnote: Str) -> List<Link> {
 
   // A name may be misspelled, so it's used only if there's no title.
   book = if title == "op. cit." { surname } else { title }
-  phrase = "{book} {imprint.replace("n.p., n.d.", "").replace(",", "")}"
+  phrase = "{book} ({imprint.replace("n.p., n.d.", "")})"
   found = json.decode<Found>(team.get("/editions?q={phrase.percent_encode()}").body).editions
   editions = found.filter(it => title == "op. cit." or it.title == title)
   pages = Set.of(List.filled_by(10, digit => page.replace("?", "{digit}"))).keys()

@@ -1,5 +1,5 @@
 import server/scenarios { kill, start }
-import ./scenes { Game, with_hunt }
+import ./scenes { Game, Side, with_hunt }
 
 with scenarios
 
@@ -36,5 +36,85 @@ test "the catalog comes in pages, and is the same after a crash" {
     kill()
     start([])
     expect ann.get("/editions?limit=500").body == everything
+  })
+}
+
+fn search_for(team: Side, phrase: Str, paging: Str = "") -> Found {
+  json.decode<Found>(team.get("/editions?q={phrase.percent_encode()}{paging}").body)
+}
+
+// A printed footnote's author, title and imprint.
+fn without_page(footnote: Str) -> Text { footnote.cut_text(", p. ").0 }
+
+// The edition that the clue cites, picked out of the whole catalog.
+fn cited_by_clue(team: Side) -> Record {
+  footnote = team.get("/clue").text_at("footnote")
+  [cited] = search_for(team, "", "&limit=500").editions
+      .filter(it => footnote.contains(", {it.title} ({it.place}, {it.year})"))
+    else panic("the clue doesn't cite just one edition")
+  cited
+}
+
+test "the clue's citation finds its edition, so long as the page is left out" {
+  with_hunt(() => {
+    ann = Game.current().add_team("ann")
+    cited = cited_by_clue(ann)
+    citation = without_page(ann.get("/clue").text_at("footnote"))
+    expect search_for(ann, citation).editions == [cited]
+    expect search_for(ann, citation.cut_text(" (").0).editions.has(cited)
+    expect search_for(ann, "{citation}, p. 298.").editions.is_empty()
+  })
+}
+
+test "an author can be searched for with the surname first" {
+  with_hunt(() => {
+    ann = Game.current().add_team("ann")
+    author = cited_by_clue(ann).author
+    (given_name, some(surname)) = author.cut(' ') else panic("there's no surname")
+    found = search_for(ann, author)
+    for edition in search_for(ann, "", "&limit=500").editions {
+      if edition.author == author { expect found.editions.has(edition) }
+    }
+
+    expect search_for(ann, "{surname}, {given_name}") == found
+    expect search_for(ann, "{surname},{given_name}") == found
+    expect search_for(ann, "{surname}, xyzzy").editions.is_empty()
+    expect search_for(ann, "{surname}é").editions.is_empty()
+
+    first = search_for(ann, surname, "&limit=1")
+    expect first.editions.size == 1 and first.next is not none
+    expect search_for(ann, "{surname},", "&limit=1") == first
+  })
+}
+
+test "quotation marks around a title change nothing" {
+  with_hunt(() => {
+    ann = Game.current().add_team("ann")
+    cited = cited_by_clue(ann)
+    found = search_for(ann, cited.title)
+    expect found.editions.has(cited)
+    expect search_for(ann, "\"{cited.title}\"") == found
+    expect search_for(ann, "“{cited.title}”") == found
+
+    backward = cited.title.words().list().reversed().join(" ")
+    expect search_for(ann, "\"{backward}\"") == found
+  })
+}
+
+test "a search with no words lists the whole catalog" {
+  with_hunt(() => {
+    ann = Game.current().add_team("ann")
+    found = search_for(ann, "(),.?")
+    expect found.editions.size == 50 and found.next == 50
+    expect found == search_for(ann, "")
+  })
+}
+
+test "punctuation counts toward a search's 500 bytes" {
+  with_hunt(() => {
+    ann = Game.current().add_team("ann")
+    longest = ("“".repeat(166) + ",,").percent_encode()
+    expect ann.get("/editions?q={longest}").status() == 200
+    expect ann.get("/editions?q={longest}.").status() == 400
   })
 }
