@@ -4,7 +4,7 @@ import json { Json }
 import server/http { Request, SignedIn }
 import server/verbs { Verbs }
 import ./branches { Branch }
-import ./catalog { Edition }
+import ./catalog { Catalog, Edition }
 import ./languages { Language }
 import ./state { database }
 
@@ -47,18 +47,20 @@ data Wanted is http.Query { q: Phrase = "", from: Size = 0, limit: Limit = 50 }
 data Found is Json { editions: List<Record>, next: Int? }
 
 fn search(_: SignedIn<Text>, request: Request, hunt: Str, wanted: Wanted) -> Found {
-  database.read(request, state => {
-    phrase = wanted.q.lower_ascii()
-    words = phrase.words().list()
-    var editions = List<Record>()
-    for id, edition in state.catalog(hunt).editions {
-      if id < wanted.from or not edition.matches(words) { continue }
-      if editions.size == wanted.limit { return Found { editions, next: id } }
-      editions.push(record(id, edition))
-    }
+  database.read(request, state => find(state.catalog(hunt), wanted))
+}
 
-    Found { editions, next: none }
-  })
+fn find(catalog: Catalog, wanted: Wanted) -> Found {
+  phrase = wanted.q.lower_ascii()
+  words = phrase.words().list()
+  var editions = List<Record>()
+  for id, edition in catalog.editions {
+    if id < wanted.from or not edition.matches(words) { continue }
+    if editions.size == wanted.limit { return Found { editions, next: id } }
+    editions.push(record(id, edition))
+  }
+
+  Found { editions, next: none }
 }
 
 fn show(_: SignedIn<Text>, request: Request, hunt: Str, edition: Int) -> Record {

@@ -1,4 +1,6 @@
 import server/scenarios { kill, start }
+import ./footnotes
+import ./invention
 import ./scenes { Game, Side, with_hunt }
 
 with scenarios
@@ -116,5 +118,58 @@ test "punctuation counts toward a search's 500 bytes" {
     longest = ("“".repeat(166) + ",,").percent_encode()
     expect ann.get("/editions?q={longest}").status() == 200
     expect ann.get("/editions?q={longest}.").status() == 400
+  })
+}
+
+test "an ungarbled footnote finds the edition that it cites, and no other of that work" (
+  seed: i128,
+  picks: List<u16>,
+) {
+  catalog = invention.invent(seed)
+  for pick in picks {
+    id = Int(pick) % catalog.editions.size
+    cited = catalog.editions[id]
+    citation = without_page(footnotes.cite(cited, 10, :intact).printed())
+    found = find(catalog, Wanted { q: citation }).editions.map(it => it.id)
+    expect found.filter(other => catalog.editions[other].work == cited.work) == [id]
+  }
+}
+
+const marks: List<Char> = "!\"#$%&'()*+,-./:;<=>?@[\\]^_`\{|}~‘’“”".char_list()
+
+// Every catalog has these, and many records have several, so that a search of them finds something.
+const fragments: List<Text> = ["", "of", "The", "1", "8", "ENG", "lish", "on", "a", "er"]
+
+// Each pair picks a fragment, and the mark that follows it.
+type Pieces = List<(u8, u8)> where it.size <= 6
+
+test "punctuation gives the same reply as spaces in its place" (
+  seed: i128,
+  pieces: Pieces,
+  from: u8,
+  limit: Limit,
+) {
+  var punctuated = "", spaced = ""
+  for (fragment, mark) in pieces {
+    word = fragments[Int(fragment) % fragments.size]
+    punctuated.add("{word}{marks[Int(mark) % marks.size]}")
+    spaced.add("{word} ")
+  }
+
+  catalog = invention.invent(seed)
+  expect find(catalog, Wanted { q: punctuated, from, limit })
+    == find(catalog, Wanted { q: spaced, from, limit })
+}
+
+test "white space and the 36 marks separate words, and other characters don't" {
+  with_hunt(() => {
+    ann = Game.current().add_team("ann")
+    cited = cited_by_clue(ann)
+    ascii = List.filled_by(128, code => Char(u8(code)))
+    for char in ascii + "‘’“”é–—…«»„‚".char_list() {
+      phrase = " {cited.title} {cited.year} ".replace(" ", "{char}")
+      separates = marks.has(char) or "{char}".is_blank()
+      expect search_for(ann, phrase).editions == if separates { [cited] } else { [] }
+    }
   })
 }
