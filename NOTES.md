@@ -24,6 +24,9 @@
    hunt is over.
 5. Only the true chain solves a hunt, and a team's result is final.
 6. A team is charged once for each request that it made, and never for a refused one or a rival's.
+7. A search gives the same reply with its punctuation as with spaces in its place.
+8. The author, title and imprint of any ungarbled footnote, copied as printed, find the edition that
+   it cites.
 
 ## Other rules
 
@@ -41,6 +44,7 @@
 - Of teams with equal points, the first to finish is ahead. Those that haven't finished have no rank.
 - The clue, requests and reading are open only while the hunt runs. Its catalog and standings are
   always open to members, and the standings show each team's count of requests and wrong chains.
-- A search finds the records that contain all of its words, even as parts of words, in any case.
+- A search of over 500 bytes is refused. It's measured as it was sent, so a curly quote counts as
+  three.
 - If the machine's clock is set back, a hunt stays on the day of its latest change until the clock
   catches up.

@@ -34,6 +34,12 @@ and read its own footnote. The wording drifts as you go back, but the quotation'
 doesn't. Submit every page that you were led to, from the clue's to the one with no footnote. Each
 has to have reached your team, alone or in its book.
 
+- **Search by author, title and imprint,** copied as printed: `Quillworth, A Natural History of
+  Orchards (Varne, 1966)`. Leave out the page (`p. 298`), `op. cit.`, `n.p., n.d.` and a misspelled
+  name, since the search takes those for words like any others.
+- **A search finds the records that have all of its words,** even as parts of words, in any case and
+  order. ASCII punctuation and the curly quotes ‘ ’ “ ” separate words as a space does, so quotation
+  marks don't ask for an exact phrase. A search with no words lists the whole catalog.
 - **Editions differ.** Another edition or a translation has the passage on another page, and may
   have dropped its footnote. A chain has to name the editions that were cited.
 - **Footnotes get garbled.** An author may be misspelled, a title given as `op. cit.`, an imprint
@@ -95,6 +101,8 @@ The rest are under `/hunts/:hunt`.
 **Only tested**
 - That the printed footnotes and the search are enough to win. A test player does it from the
   replies' text.
+- That a search treats punctuation as spaces, and that an ungarbled footnote's author, title and
+  imprint find its edition.
 - That copies pass down the line on the right days, and none sits idle while a team waits.
 - That a team is charged once for each request, through crashes, retries and races.
 - The points and ranks, the need to have received a chain's pages, and that the clue, the solution

@@ -51,7 +51,7 @@ fn search(_: SignedIn<Text>, request: Request, hunt: Str, wanted: Wanted) -> Fou
 }
 
 fn find(catalog: Catalog, wanted: Wanted) -> Found {
-  phrase = wanted.q.lower_ascii()
+  phrase = punctuation_to_spaces(wanted.q).lower_ascii()
   words = phrase.words().list()
   var editions = List<Record>()
   for id, edition in catalog.editions {
@@ -61,6 +61,20 @@ fn find(catalog: Catalog, wanted: Wanted) -> Found {
   }
 
   Found { editions, next: none }
+}
+
+fn punctuation_to_spaces(phrase: Str) -> Text {
+  var spaced = ""
+  for char in phrase.chars {
+    spaced.push_char(if is_punctuation(char) { ' ' } else { char })
+  }
+
+  spaced
+}
+
+// All of ASCII's marks, and the curly quotes.
+fn is_punctuation(char: Char) -> Bool {
+  char is '!'..='/' | ':'..='@' | '['..='`' | '{'..='~' | '‘' | '’' | '“' | '”'
 }
 
 fn show(_: SignedIn<Text>, request: Request, hunt: Str, edition: Int) -> Record {

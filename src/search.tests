@@ -168,7 +168,7 @@ test "white space and the 36 marks separate words, and other characters don't" {
     ascii = List.filled_by(128, code => Char(u8(code)))
     for char in ascii + "‘’“”é–—…«»„‚".char_list() {
       phrase = " {cited.title} {cited.year} ".replace(" ", "{char}")
-      separates = marks.has(char) or "{char}".is_blank()
+      separates = marks.has(char) or " \t\n\r\u{c}".contains("{char}")
       expect search_for(ann, phrase).editions == if separates { [cited] } else { [] }
     }
   })

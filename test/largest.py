@@ -62,6 +62,7 @@ try:
     call(olga, "POST", f"{hunt}/teams", {"name": "Late", "branch": "corrin"}, 409)
 
     books = call(hoarder, "GET", f"{hunt}/editions?limit=500&q=" + "e+" * 250)["editions"]
+    assert call(hoarder, "GET", f"{hunt}/editions?limit=500&q=" + "e," * 250)["editions"] == books
     borrow(hoarder, books)
     with ThreadPoolExecutor(8) as pool:
         list(pool.map(lambda rival: borrow(rival, books[:BOOKS_PER_TEAM]), rivals))
