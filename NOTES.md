@@ -1,17 +1,5 @@
 # Notes
 
-## Open questions
-
-- **Does the van's trip count toward a loan period?** Here it does. A book on its way to one team
-  is kept from the others too, so the period starts when the copy is sent.
-- **Is "one loan period" for each team, or for the whole wait?** Here it's for each team. Behind
-  several rivals a team can wait several periods, so single pages never have to wait for a loan,
-  and every hunt can be finished with pages alone.
-- **How do time and requests weigh against each other?** The spec doesn't say. Here a day costs as
-  much as three requests, and a wrong chain as much as ten.
-- **Who makes the teams?** Here an organizer does. If trainees did, one team could enter a second
-  to scout for it, or to hold a book for another period.
-
 ## What must always hold
 
 1. Every hunt can be solved: its chain can be followed from the opening clue with the catalog and
@@ -30,6 +18,11 @@
 
 ## Other rules
 
+- The van's trip counts toward a loan period, which starts when the copy is sent.
+- The loan period is for each team, so behind several rivals a team can wait several periods. Single
+  pages never wait for a loan, and every hunt can be finished with pages alone.
+- A day costs 3 points, a request 1, and a wrong chain 10.
+- Organizers make the teams, and trainees can't.
 - A hunt's days count from its start, so everything due on a day arrives at that time of day.
 - A hunt can't be changed or removed, or start in the past. It takes up to 200 teams, even once
   it's under way, and their names have to differ by more than case.
