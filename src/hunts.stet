@@ -1,6 +1,7 @@
 // The routes that set up a hunt and say what it is.
 import error
 import json { Json }
+import settings
 import server/http { Created, Reply, Request, Response, SignedIn, Staff }
 import server/verbs { Verbs }
 import ./calendar { DaySeconds, Schedule }
@@ -36,6 +37,9 @@ fn view(id: Str, hunt: Hunt, now: Moment) -> HuntView {
   HuntView { id, name: hunt.name, starts, ends: hunt.schedule.ends(), day_seconds, status, day }
 }
 
+// What the server gives every new hunt.
+pub data Setup { scale: invention.Scale }
+
 data NewHunt is Json { name: Name, starts: Moment? = none, day_seconds: DaySeconds = 86_400 }
 
 // RFC 3339 can't write a later year than 9999, and the hunt's dates have to fit in a reply.
@@ -44,7 +48,8 @@ const latest_start = Moment.from_seconds(253_370_764_800)  // 9999-01-01
 fn create(organizer: Staff<Text>, request: Request, new: NewHunt) -> Response {
   // Nobody chooses or sees the seed, since it would give them the answer.
   seed = (i128(Random.below(1 << 62)) << 62) + Random.below(1 << 62)
-  catalog = request.compute(() => Frozen.of(invention.invent(seed)))
+  scale = settings.Given<Setup>.get().scale
+  catalog = request.compute(() => Frozen.of(invention.invent(seed, scale)))
 
   database.write(request, organizer, (state, tx) => {
     starts: Moment = new.starts else tx.now

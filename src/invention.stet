@@ -11,9 +11,15 @@ import ./words
 const era_count = 7
 const first_year = 1690
 const era_years = 40
-const works_per_era = 16
 const works_per_author = 2
 const max_editions = 4
+const topics_per_work = 3
+
+// How many works each era has. A real hunt is full size. The tests that set up thousands of hunts
+// use a smaller one, which has the same kinds of book and chain.
+pub type Scale = Int where 1 <= it <= 16
+
+pub const full_size: Scale = 16
 
 // Every chain has these in some order, one for each era but the first, so hunts are equally hard.
 const chain_damage: List<Damage> = [
@@ -25,16 +31,16 @@ const chain_damage: List<Damage> = [
   :page_smudged,
 ]
 
-pub fn invent(seed: i128) -> Catalog {
+pub fn invent(seed: i128, works_per_era: Scale = full_size) -> Catalog {
   claim trail.is_solvable(result) and trail.references_are_exclusive(result)
 
   var rng = random.new(seed)
-  var editions = invent_editions(edit rng)
+  var editions = invent_editions(edit rng, works_per_era)
 
   // Every topic gets a trail of the same kind, so that the hunt's own doesn't stand out.
   var trails = List<(Clue, List<Link>)>()
-  for topics in rng.sample(words.topics, words.topics.size).chunks(works_per_era) {
-    eras = List.filled_by(era_count, era => shuffled_works(edit rng, era))
+  for topics in rng.sample(words.topics, topics_per_work * works_per_era).chunks(works_per_era) {
+    eras = List.filled_by(era_count, era => shuffled_works(edit rng, era, works_per_era))
     for at, topic in topics {
       trails.push(lay_trail(edit rng, edit editions, topic, eras.map(works => works[at])))
     }
@@ -56,7 +62,7 @@ fn shuffled_pairs(edit rng: Rng, starts: [Text], ends: [Text]) -> List<(Text, Te
   pairs
 }
 
-fn invent_editions(edit rng: Rng) -> List<Edition> {
+fn invent_editions(edit rng: Rng, works_per_era: Scale) -> List<Edition> {
   work_count = era_count * works_per_era
   titles = shuffled_pairs(edit rng, words.title_forms, words.title_subjects)
   people = shuffled_pairs(edit rng, words.surname_starts, words.surname_ends)
@@ -65,7 +71,7 @@ fn invent_editions(edit rng: Rng) -> List<Edition> {
       surname: start + end,
     })
 
-  translators = people[work_count / works_per_author..]
+  translators = people[work_count.ceil_div(works_per_author)..]
 
   var editions = List<Edition>()
   for work in 0..work_count {
@@ -98,7 +104,7 @@ fn invent_imprints(edit rng: Rng, era: Int) -> List<Imprint> {
   printed.map(year => Imprint { place: pick(edit rng, words.places), year })
 }
 
-fn shuffled_works(edit rng: Rng, era: Int) -> List<Int> {
+fn shuffled_works(edit rng: Rng, era: Int, works_per_era: Scale) -> List<Int> {
   rng.sample(List.filled_by(works_per_era, at => era * works_per_era + at), works_per_era)
 }
 

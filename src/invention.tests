@@ -39,3 +39,9 @@ test "no other edition has a chain's passage on the page that's cited" (seed: i1
     }
   }
 }
+
+test "a hunt of any scale has seven eras of works, and a link in each" (seed: i128, scale: Scale) {
+  Catalog { editions, chain, .. } = invent(seed, scale)
+  expect editions.group_by(edition => edition.work).size == 7 * scale
+  expect chain.map(link => editions[link.edition].work / scale) == [6, 5, 4, 3, 2, 1, 0]
+}

@@ -12,6 +12,7 @@ import server/saved_state
 import ./accounts
 import ./desk
 import ./hunts
+import ./invention
 import ./loans
 import ./photocopies
 import ./printing
@@ -42,8 +43,10 @@ fn sign_in(request: http.SignInRequest) -> auth.SignIn<Text> {
   members.identify_caller(request, database.members())
 }
 
+fn main() { serve(hunts.Setup { scale: invention.full_size }) }
+
 // HOSTS lists the names that the server answers to, and DATA is the folder for its data.
-fn main() {
+pub fn serve(setup: hunts.Setup) {
   system.private_file_modes()  // so that this machine's other users can't read what it saves
   host = settings.host("HOST") else "127.0.0.1"
   port = settings.port("PORT") else 8080
@@ -52,7 +55,7 @@ fn main() {
 
   // Check the settings first, since opening the data may upgrade it, and that can't be undone.
   http_config.validate(host)
-  with saved_state.Store = database.open() {
+  with saved_state.Store = database.open(), settings.Given = settings.give(setup) {
     members.add_admin_from_env("ORGANIZER_NAME", "ORGANIZER_PASSWORD", database, organizer_role)
     cores.each(config.core_count(port), _ => {
       http.serve(

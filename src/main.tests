@@ -4,7 +4,7 @@ import server/access_test { Customer }
 import server/request_search
 import server/scenarios { Reply, day, move_clock, wait }
 import ./catalog { Link }
-import ./scenes { Game, Side, sign_up, with_hunt }
+import ./scenes { Game, Side, sign_up, with_hunt, with_small_hunt }
 
 // A customer is a team here, and all of them play in the same hunt.
 fn set_up_customer(name: Str) -> Customer {
@@ -48,7 +48,7 @@ test "each route keeps teams apart" with scenarios {
 // This fails if a generated request breaks a rule in state.stet, causes a panic or gets a 500.
 test "no sequence of requests breaks a rule" (seed: request_search.Seed) with scenarios {
   set_time_limit(5m)
-  request_search.run(with_hunt, seed, set_up_customer)
+  request_search.run(with_small_hunt, seed, set_up_customer)
 }
 
 test "an old session needs the password to delete the account" with scenarios {

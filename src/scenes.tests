@@ -3,11 +3,11 @@ import json
 import server/scenarios { Reply, TestClient, anonymous, as_user }
 import ./catalog { Link }
 import ./main
+import ./small_server
 
-pub fn with_server(scene: fn()) {
-  settings = ["ORGANIZER_NAME=olga", "ORGANIZER_PASSWORD=olga password"]
-  scenarios.run(main.main, settings: settings, scene)
-}
+const olga_settings: [Str] = ["ORGANIZER_NAME=olga", "ORGANIZER_PASSWORD=olga password"]
+
+pub fn with_server(scene: fn()) { scenarios.run(main.main, settings: olga_settings, scene) }
 
 fn enter(path: Str, name: Str) -> TestClient {
   as_user(name).with_login(anonymous().post(path, "name={name}&password={name}+password", :form))
@@ -25,11 +25,16 @@ pub data Game { olga: TestClient, path: Text }
 // A team's first player, whose paths are those under the hunt's own.
 pub data Side { id: Text, client: TestClient, hunt_path: Text }
 
-pub fn with_hunt(scene: fn()) {
-  with_server(() => {
-    expect organizer().post("/hunts", `{"name":"March"}`).status() == 201
-    scene()
-  })
+fn after_first_hunt(scene: fn()) {
+  expect organizer().post("/hunts", `{"name":"March"}`).status() == 201
+  scene()
+}
+
+pub fn with_hunt(scene: fn()) { with_server(() => after_first_hunt(scene)) }
+
+// The same, on a server whose catalogs are small.
+pub fn with_small_hunt(scene: fn()) {
+  scenarios.run(small_server.main, settings: olga_settings, () => after_first_hunt(scene))
 }
 
 // The server's first hunt, as `with_hunt` sets up. The list has the newest first.
