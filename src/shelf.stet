@@ -46,6 +46,21 @@ pub type Shelf {
   claim every place in @line {
     place.since <= @day and if place.loan is some(loan) { @day < loan.due <= @day + loan_days }
   }
+  // A copy spends three days or more on the van, and reaches its team before it's due back.
+  claim every place in @line {
+    if place.loan is some(loan) {
+      place.since + 3 <= loan.arrives < loan.due
+        and (@day < loan.arrives or @readers.has(place.team))
+    }
+  }
+  // No copy sits idle while a team waits. So a free copy goes to the first who waits.
+  claim @free.is_empty() or every place in @line { place.loan is not none }
+  // Only a day's passing brings a book to a team.
+  claim every method { @day > old @day or @readers == old @readers }
+  // No copy is lost or doubled, and each goes back to its own branch.
+  claim every method {
+    every branch: Branch { @copies_from(branch) == (old self).copies_from(branch) }
+  }
 
 pub Shelf is store.Row
 
@@ -60,7 +75,50 @@ spec fn extends_no_loan(before: [Place], after: [Place]) -> Bool {
   }
 }
 
-pub fn Shelf.new(copies: [Branch]) -> Shelf { Shelf { free: copy copies } }
+// Whether these are the same places in the same order, with no change but that waiting teams may
+// have been sent a copy on that day.
+spec fn only_serves(before: [Place], after: [Place], day: Int) -> Bool {
+  after.size == before.size and every at in 0..before.size {
+    after[at].team == before[at].team
+      and after[at].branch == before[at].branch
+      and after[at].since == before[at].since
+      and (after[at].loan == before[at].loan
+        or (before[at].loan is none
+          and after[at].loan is some(loan)
+          and loan.sent == day
+          and day + 3 <= loan.arrives <= day + 5
+          and loan.due == day + 7))
+  }
+}
+
+spec fn lent_from(line: [Place], branch: Branch) -> Int {
+  line.count(place => place.loan is some(loan) and loan.home == branch)
+}
+
+// How many of the copies are that branch's, whether they're free or lent.
+pub spec fn Shelf.copies_from(self, branch: Branch) -> Int {
+  @free.count_of(branch) + lent_from(@line, branch)
+}
+
+spec fn Shelf.is_waiting(self, team: Str) -> Bool {
+  any place in @line { place.team == team and place.loan is none }
+}
+
+// Whether the first team is ahead of the second, if both are in the line.
+spec fn is_ahead(line: [Place], first: Str, second: Str) -> Bool {
+  every i in 0..line.size {
+    every j in 0..line.size {
+      if line[i].team == first and line[j].team == second { i < j }
+    }
+  }
+}
+
+pub fn Shelf.new(copies: [Branch]) -> Shelf {
+  claim result.line.is_empty() and result.readers.is_empty()
+  claim every branch: Branch { result.copies_from(branch) == copies.count_of(branch) }
+
+  Shelf { free: copy copies }
+}
 
 pub fn Shelf.place_of(self, team: Str) -> Place? { @line.first_where(place => place.team == team) }
 
@@ -79,15 +137,86 @@ pub fn Shelf.advance_to(edit self, today: Day) {
   claim @day == max(old @day, today)
   claim extends_no_loan(old @line, @line)
 
-  while @day < today { @start_next_day() }
+  // A team loses its place only once it has had the book, and any loan that it had has run out.
+  claim every was in old @line {
+    (any place in @line { place.team == was.team })
+      or (@has_reached(was.team) and if was.loan is some(loan) { loan.due <= @day })
+  }
+
+  // Nobody is served before a team that was ahead of it.
+  claim every later in 0..(old @line).size {
+    every earlier in 0..later {
+      if @is_waiting((old @line)[earlier].team) { @is_waiting((old @line)[later].team) }
+    }
+  }
+
+  // Whatever the others hold, the first team that's waiting is sent a copy within a week.
+  claim if @day >= old @day + 7 and any branch: Branch { @copies_from(branch) > 0 } {
+    if (old @line).first_where(place => place.loan is none) is some(first) {
+      not @is_waiting(first.team)
+    }
+  }
+
+  // A book reaches only a team that's in line, and no sooner than a van could bring it.
+  claim every team: Text {
+    if @has_reached(team) and not (old self).has_reached(team) {
+      any was in old @line {
+        was.team == team and (was.loan?.arrives else old @day + 3) <= @day
+      }
+    }
+  }
+
+  while @day < today {
+    invariant @day >= old @day and extends_no_loan(old @line, @line)
+    invariant every later in 0..(old @line).size {
+      every earlier in 0..later {
+        is_ahead(@line, (old @line)[earlier].team, (old @line)[later].team)
+      }
+    }
+
+    invariant every later in 0..(old @line).size {
+      every earlier in 0..later {
+        if @is_waiting((old @line)[earlier].team) { @is_waiting((old @line)[later].team) }
+      }
+    }
+
+    invariant every place in @line {
+      if place.loan is some(loan) {
+        any was in old @line {
+          was.team == place.team and (was.loan?.arrives else old @day + 3) <= loan.arrives
+        }
+      }
+    }
+
+    invariant every team: Text {
+      if @has_reached(team) and not (old self).has_reached(team) {
+        any was in old @line {
+          was.team == team and (was.loan?.arrives else old @day + 3) <= @day
+        }
+      }
+    }
+
+    @start_next_day()
+  }
 }
 
 fn Shelf.start_next_day(edit self) {
   require @day < calendar.last_day
   claim @day == old @day + 1 and extends_no_loan(old @line, @line)
+  claim only_serves((old @line).filter(place => not place.is_due(@day)), @line, @day)
+  claim every team: Text {
+    @readers.has(team)
+      == ((old @readers).has(team)
+        or any was in old @line { was.team == team and was.loan?.arrives == @day })
+  }
 
   today = @day + 1
-  for place in @line {
+  for at, place in @line {
+    invariant every branch: Branch {
+      @free.count_of(branch) + lent_from(@line[..at].filter(it => not it.is_due(today)), branch)
+        == (old @free).count_of(branch) + lent_from(@line[..at], branch)
+    }
+
     loan = place.loan else continue
     if loan.arrives == today { @readers.add(place.team) }
     if loan.due <= today { @free.push(loan.home) }
@@ -95,24 +224,35 @@ fn Shelf.start_next_day(edit self) {
 
   @line.retain(place => not place.is_due(today))
   @day = today
-  @send_copies()
+  send_copies(edit @line, edit @free, @day)
 }
 
 fn Place.is_due(self, today: Int) -> Bool { @loan is some(loan) and loan.due <= today }
 
 // Sends each waiting team in turn the nearest free copy, for as long as there is one.
-fn Shelf.send_copies(edit self) {
-  claim extends_no_loan(old @line, @line)
+fn send_copies(edit line: List<Place>, edit free: List<Branch>, today: Day) {
+  claim only_serves(old line, line, today)
+  claim free.is_empty() or every place in line { place.loan is not none }
+  claim every later in 0..line.size {
+    every earlier in 0..later {
+      if line[earlier].loan is none { line[later].loan == (old line)[later].loan }
+    }
+  }
 
-  while @line.find_where(place => place.loan is none) is some(next) {
-    to = @line[next].branch
-    nearest = @free.find_min_by(home => (van_days(home, to), Int(home))) else return
-    home = @free.remove(nearest)
-    @line[next].loan = Loan {
+  claim every branch: Branch {
+    free.count_of(branch) + lent_from(line, branch)
+      == (old free).count_of(branch) + lent_from(old line, branch)
+  }
+
+  while line.find_where(place => place.loan is none) is some(next) {
+    to = line[next].branch
+    nearest = free.find_min_by(home => (van_days(home, to), Int(home))) else return
+    home = free.remove(nearest)
+    line[next].loan = Loan {
       home,
-      sent: @day,
-      arrives: @day + van_days(home, to),
-      due: @day + loan_days,
+      sent: today,
+      arrives: today + van_days(home, to),
+      due: today + loan_days,
     }
   }
 }
@@ -125,19 +265,27 @@ pub fn Shelf.request(edit self, team: Str, branch: Branch) {
   }
 
   claim if succeeds {
-    extends_no_loan(old @line + [Place { team, branch, since: @day }], @line)
+    only_serves(old @line + [Place { team, branch, since: @day }], @line, @day)
   }
 
   if @place_of(team) is not none { fail Refusal.already_requested }
 
   @line.push(Place { team, branch, since: @day })
-  @send_copies()
+  send_copies(edit @line, edit @free, @day)
 }
 
 // The new period starts today, and not when the old one ends. Otherwise a rival who asked tomorrow
 // could wait for nearly two.
 pub fn Shelf.renew(edit self, team: Str) {
   claim if (old @line).any(place => place.loan is none) { fails and @line == old @line }
+  claim succeeds == ((old self).is_in_hand(team) and (old @line).all(it => it.loan is not none))
+  claim @line.size == (old @line).size and every at, was in old @line {
+    if succeeds and was.team == team {
+      was.loan is some(loan) and @line[at] == Place { ..was, loan: Loan { ..loan, due: @day + 7 } }
+    } else {
+      @line[at] == was
+    }
+  }
 
   at = @line.find_where(place => place.team == team) else fail Refusal.not_requested
   loan = @line[at].loan else fail Refusal.not_in_hand
@@ -151,8 +299,13 @@ pub fn Shelf.renew(edit self, team: Str) {
 pub fn Shelf.leave(edit self, team: Str) {
   claim extends_no_loan(old @line, @line)
   claim @line.all(place => place.team != team)
+  claim if (old @line).find_where(place => place.team == team) is some(at) {
+    succeeds and only_serves((old @line).without(at), @line, @day)
+  } else {
+    fails and @line == old @line
+  }
 
   at = @line.find_where(place => place.team == team) else fail Refusal.not_requested
   if @line.remove(at).loan is some(loan) { @free.push(loan.home) }
-  @send_copies()
+  send_copies(edit @line, edit @free, @day)
 }
