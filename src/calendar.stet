@@ -35,6 +35,14 @@ pub fn Schedule.start_of(self, day: Int) -> Moment {
 pub fn Schedule.ends(self) -> Moment { @start_of(last_day + 1) }
 
 pub fn Schedule.phase_at(self, now: Moment) -> Phase {
+  spec elapsed = now.micros() - @starts.micros()
+  spec day_length = @day_seconds * 1_000_000
+  claim match result {
+    :upcoming => elapsed < 0
+    :running(day) => (day - 1) * day_length <= elapsed < day * day_length
+    :over => elapsed >= 30 * day_length
+  }
+
   if now < @starts { return :upcoming }
   day = Day.of((now - @starts).seconds() / @day_seconds + 1) else return :over
   :running(day)

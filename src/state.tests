@@ -1,12 +1,17 @@
 // These tests break each rule in `State.rules` on purpose. The routes never do, so nothing else
-// would notice if a rule were weakened or removed.
+// would notice if a rule were weakened or removed. Each names the rule that it expects to break,
+// so that another can't stand in for it.
 import ./invention
 
+const today = 5
+const now = Moment.from_seconds(270)
+
+// It was last changed yesterday.
 fn hunt_named(name: Name) -> Hunt {
   Hunt {
     name,
     schedule: Schedule { starts: Moment.epoch(), day_seconds: 60 },
-    reached: :running(1),
+    reached: :running(today - 1),
   }
 }
 
@@ -18,76 +23,87 @@ fn shelf_on(day: Day) -> Shelf {
   shelf
 }
 
-// Whether the rules let that member make this edit to a small game. Olga is the organizer.
-fn is_allowed(member: Str, make_edit: fn(edit State)) -> Bool {
-  var before = State {}
-  before.hunts.insert("march", hunt_named("March"))
-  before.teams.insert(("march", "owls"), team_named("Owls"))
-  before.teams.insert(("march", "moths"), team_named("Moths"))
-  won = Score { finish: scoring.Finish { day: 15, at: Moment.epoch() } }
-  before.teams.insert(("march", "wrens"), Team { ..team_named("Wrens"), score: won })
-  before.players.insert(("di", "march"), "wrens")
-  before.players.insert(("ann", "march"), "owls")
-  before.players.insert(("bo", "march"), "moths")
-  before.photocopies.insert(("owls", 1, 10), Photocopy { arrives: 3 })
-  before.shelves.insert(("march", 1), shelf_on(5))
-
-  role = if member == "olga" { organizer_role } else { 0 }
-  var after = copy before, tx = saved_state.fake_tx(member, Moment.epoch(), role)
-  make_edit(edit after)
-  saved_state.run_rules(before, after, edit tx)
-  tx.broken_rule is none
+// Olga is the organizer. Ann plays for the Owls, Bo for the Moths, and Di for the Wrens, who won.
+fn small_game() -> State {
+  var state = State {}
+  state.hunts.insert("march", hunt_named("March"))
+  state.catalogs.insert("march", Frozen.of(invention.invent(1, 1)))
+  state.teams.insert(("march", "owls"), team_named("Owls"))
+  state.teams.insert(("march", "moths"), team_named("Moths"))
+  won = Score { finish: scoring.Finish { day: 4, at: Moment.epoch() } }
+  state.teams.insert(("march", "wrens"), Team { ..team_named("Wrens"), score: won })
+  state.players.insert(("di", "march"), "wrens")
+  state.players.insert(("ann", "march"), "owls")
+  state.players.insert(("bo", "march"), "moths")
+  state.photocopies.insert(("owls", 1, 10), Photocopy { arrives: 3 })
+  state.shelves.insert(("march", 1), shelf_on(4))
+  state
 }
 
-test "an organizer adds a hunt, and its days only go forward" {
-  expect is_allowed("olga", state => state.hunts.insert("april", hunt_named("April")))
-  expect not is_allowed("ann", state => state.hunts.insert("april", hunt_named("April")))
-  expect not is_allowed("olga", state => state.hunts.put("march", hunt_named("April")))
-  expect is_allowed("ann", state => { _ = state.mark_time("march", Moment.from_seconds(600)) })
-  expect not is_allowed("olga", state => state.hunts.put("march", Hunt {
-    ..hunt_named("March"),
-    reached: :upcoming,
-  }))
+// The first rule that's broken if that member makes this edit today.
+fn broken_by(member: Str, make_edit: fn(edit State), before: State = small_game()) -> Text? {
+  role = if member == "olga" { organizer_role } else { 0 }
+  var start = copy before
+  var after = copy start, tx = saved_state.fake_tx(member, now, role)
+  make_edit(edit after)
+  saved_state.run_rules(start, after, edit tx)
+  tx.broken_rule.map(rule => "{rule.text()}")
+}
 
-  expect not is_allowed("olga", state => {
+fn hunt_at(reached: Phase) -> Hunt { Hunt { ..hunt_named("March"), reached } }
+
+test "an organizer adds a hunt, and its days only go forward" {
+  rule = "an organizer adds a hunt, and its days only go forward"
+  expect broken_by("olga", state => state.hunts.insert("april", hunt_at(:upcoming))) is none
+  expect broken_by("ann", state => state.hunts.insert("april", hunt_at(:upcoming))) == rule
+  expect broken_by("olga", state => state.hunts.put("march", hunt_named("April"))) == rule
+  expect broken_by("ann", state => { _ = state.mark_time("march", now) }) is none
+  expect broken_by("olga", state => state.hunts.put("march", hunt_at(:upcoming))) == rule
+  expect broken_by("olga", state => state.hunts.remove("march")) == rule
+  expect rule == broken_by("olga", state => {
     _ = state.hunts.update("march", it => { it.schedule.day_seconds = 1 })
   })
+}
 
-  expect not is_allowed("olga", state => state.hunts.remove("march"))
+test "a hunt never gets ahead of the clock" {
+  hunt = hunt_at(each(Phase.running(today + 1), :over))
+  expect broken_by("olga", state => state.hunts.put(each("march", "april"), hunt))
+    == "a hunt never gets ahead of the clock"
 }
 
 test "a catalog is saved with its hunt, and never changes" {
-  expect not is_allowed(
-    "olga",
-    state => state.catalogs.put("march", Frozen.of(invention.invent(1))),
-  )
+  other = Frozen.of(invention.invent(2, 1))
+  expect broken_by("olga", state => state.catalogs.put(each("march", "april"), other))
+    == "a catalog is saved with its hunt, and never changes"
 }
 
 test "an organizer adds a team, and it's never removed" {
-  expect is_allowed("olga", state => state.teams.insert(("march", "mice"), team_named("Mice")))
-  expect not is_allowed("ann", state => state.teams.insert(("march", "mice"), team_named("Mice")))
-  expect not is_allowed("olga", state => state.teams.remove(("march", "owls")))
+  rule = "an organizer adds a team, and it's never removed"
+  mice = team_named("Mice")
+  expect broken_by("olga", state => state.teams.insert(("march", "mice"), mice)) is none
+  expect broken_by("ann", state => state.teams.insert(("march", "mice"), mice)) == rule
+  expect broken_by("olga", state => state.teams.remove(("march", "owls"))) == rule
 }
 
 test "only an organizer picks a team's players" {
-  expect is_allowed("olga", state => state.players.put(("cy", "march"), "owls"))
-  expect is_allowed("ann", state => state.players.remove(("ann", "march")))
-  expect not is_allowed("ann", state => state.players.put(("ann", "march"), "moths"))
-  expect not is_allowed("ann", state => state.players.remove(("bo", "march")))
+  rule = "only an organizer picks a team's players"
+  expect broken_by("olga", state => state.players.put(("cy", "march"), "owls")) is none
+  expect broken_by("ann", state => state.players.remove(("ann", "march"))) is none
+  expect broken_by("ann", state => state.players.put(("ann", "march"), "moths")) == rule
+  expect broken_by("ann", state => state.players.remove(("bo", "march"))) == rule
 }
 
 test "only its own players change a team's score" {
-  expect is_allowed("ann", state => state.charge_request("march", "owls"))
-  expect not is_allowed("bo", state => state.charge_request("march", "owls"))
-  expect not is_allowed("olga", state => state.charge_request("march", "owls"))
+  expect broken_by("ann", state => state.charge_request("march", "owls")) is none
+  expect broken_by(each("bo", "olga"), state => state.charge_request("march", "owls"))
+    == "only its own players change a team's score"
 }
 
 test "a photocopy is never hurried or taken back" {
-  expect not is_allowed("ann", state => state.photocopies.put(("owls", 1, 10), Photocopy {
-    arrives: 1,
-  }))
-
-  expect not is_allowed("bo", state => state.photocopies.remove(("owls", 1, 10)))
+  rule = "a photocopy is never hurried or taken back"
+  key = ("owls", 1, 10)
+  expect broken_by("ann", state => state.photocopies.put(key, Photocopy { arrives: 1 })) == rule
+  expect broken_by("bo", state => state.photocopies.remove(key)) == rule
 }
 
 test "a team can make 2,000 requests" {
@@ -98,11 +114,13 @@ test "a team can make 2,000 requests" {
 }
 
 test "a shelf is never removed or turned back" {
-  expect is_allowed("ann", state => state.shelves.put(("march", 1), shelf_on(6)))
-  expect not is_allowed("ann", state => state.shelves.put(("march", 1), shelf_on(4)))
-  expect not is_allowed("ann", state => state.shelves.remove(("march", 1)))
+  rule = "a shelf is never removed or turned back"
+  expect broken_by("ann", state => state.shelves.put(("march", 1), shelf_on(today))) is none
+  expect broken_by("ann", state => state.shelves.put(("march", 1), shelf_on(3))) == rule
+  expect broken_by("ann", state => state.shelves.remove(("march", 1))) == rule
 }
 
 test "a team's result is final" {
-  expect not is_allowed("di", state => state.teams.put(("march", "wrens"), team_named("Wrens")))
+  expect broken_by("di", state => state.teams.put(("march", "wrens"), team_named("Wrens")))
+    == "a team's result is final"
 }

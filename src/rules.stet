@@ -1,0 +1,80 @@
+// The rules that every change to the stored data follows. Each is proved for every route, and
+// checked again as the change is saved.
+part of state
+
+pub State is saved_state.Stored {
+  keeps_members = true
+
+  fn rules(before: State, after: State, edit tx: Tx) {
+    // A new table won't compile until it's listed here. Give it a rule, or write `name: _`.
+    State { hunts, catalogs, teams, players, photocopies, shelves } = after
+    is_organizer = tx.role >= organizer_role
+
+    hunts_go_forward = hunts.all_changes(before.hunts, (_, was, now) => match (was, now) {
+      (none, _) => is_organizer
+      (some(earlier), some(later)) => Hunt { ..earlier, reached: later.reached } == later
+        and not later.reached.is_before(earlier.reached)
+      (some(_), none) => false
+    })
+
+    kept_hunts_go_forward =
+      tx.keeps_rule("an organizer adds a hunt, and its days only go forward", hunts_go_forward)
+    proved require kept_hunts_go_forward
+
+    hunts_keep_time = hunts.all_changes(before.hunts, (_, was, now) => {
+      now is some(hunt)
+        and (hunt.reached == (was?.reached else :upcoming)
+          or hunt.reached == hunt.schedule.phase_at(tx.now))
+    })
+
+    kept_hunts_keep_time = tx.keeps_rule("a hunt never gets ahead of the clock", hunts_keep_time)
+    proved require kept_hunts_keep_time
+
+    catalogs_are_fixed = catalogs.all_changes(
+      before.catalogs,
+      (id, _, _) => not before.hunts.has(id) and hunts.has(id),
+    )
+    kept_catalogs_are_fixed =
+      tx.keeps_rule("a catalog is saved with its hunt, and never changes", catalogs_are_fixed)
+    proved require kept_catalogs_are_fixed
+
+    teams_stay = teams.all_changes(before.teams, (_, was, now) => {
+      now is not none and (was is not none or is_organizer)
+    })
+
+    kept_teams_stay = tx.keeps_rule("an organizer adds a team, and it's never removed", teams_stay)
+    proved require kept_teams_stay
+
+    organizer_picks_players = players.all_changes(before.players, ((member_id, _), _, team_id) => {
+      is_organizer or (team_id is none and member_id == tx.user_id)
+    })
+
+    kept_organizer_picks_players =
+      tx.keeps_rule("only an organizer picks a team's players", organizer_picks_players)
+    proved require kept_organizer_picks_players
+
+    only_own_team = teams.all_changes(before.teams, ((hunt_id, team_id), was, _) => {
+      was is none or before.players.get((tx.user_id, hunt_id)) == team_id
+    })
+
+    kept_only_own_team = tx.keeps_rule("only its own players change a team's score", only_own_team)
+    proved require kept_only_own_team
+
+    results_are_final = teams.all_old_rows(before.teams, team => team.score.finish is none)
+    kept_results_are_final = tx.keeps_rule("a team's result is final", results_are_final)
+    proved require kept_results_are_final
+
+    photocopies_are_fixed = photocopies.all_old_rows(before.photocopies, _ => false)
+    kept_photocopies_are_fixed =
+      tx.keeps_rule("a photocopy is never hurried or taken back", photocopies_are_fixed)
+    proved require kept_photocopies_are_fixed
+
+    shelves_go_forward = shelves.all_changes(before.shelves, (_, was, now) => {
+      now is some(shelf) and (was?.day else 1) <= shelf.day
+    })
+
+    kept_shelves_go_forward =
+      tx.keeps_rule("a shelf is never removed or turned back", shelves_go_forward)
+    proved require kept_shelves_go_forward
+  }
+}
