@@ -5,7 +5,7 @@ import server/http { Created, Reply, Request, Response, SignedIn }
 import server/verbs { Verbs }
 import ./access { Player }
 import ./branches { Branch }
-import ./shelf { Refusal, Shelf }
+import ./shelf { Move, Refusal, Shelf }
 import ./state { database, State }
 
 pub fn add_routes(edit router: http.Router<Text>) {
@@ -48,15 +48,9 @@ table error_for(refusal: Refusal) -> error.Error {
 }
 
 // Brings a shelf up to date, changes it and saves it.
-fn change_shelf(
-  edit state: State,
-  player: Player,
-  edition: Int,
-  now: Moment,
-  change: fn(edit Shelf) fails Refusal,
-) -> Shelf {
-  var shelf = state.shelf(player.hunt_id, edition, player.today(now))
-  change(edit shelf) catch refusal { fail error_for(refusal) }
+fn change_shelf(edit state: State, player: Player, edition: Int, now: Moment, move: Move) -> Shelf {
+  was = state.shelf(player.hunt_id, edition, player.today(now))
+  shelf = was.after(player.team_id, move) catch refusal { fail error_for(refusal) }
   state.shelves.put((player.hunt_id, edition), shelf)
   shelf
 }
@@ -66,13 +60,7 @@ data NewLoan is Json { edition: Int }
 fn create(caller: SignedIn<Text>, request: Request, hunt: Str, new: NewLoan) -> Response {
   database.write(request, caller, (state, tx) => {
     player = access.writer(edit state, tx, hunt)
-    shelf = change_shelf(
-      edit state,
-      player,
-      new.edition,
-      tx.now,
-      it => it.request(player.team_id, player.team.branch),
-    )
+    shelf = change_shelf(edit state, player, new.edition, tx.now, :request(player.team.branch))
     state.charge_request(hunt, player.team_id)
     Created(view(player, new.edition, shelf)).respond()
   })
@@ -81,7 +69,7 @@ fn create(caller: SignedIn<Text>, request: Request, hunt: Str, new: NewLoan) -> 
 fn renew(caller: SignedIn<Text>, request: Request, hunt: Str, edition: Int) -> Response {
   database.write(request, caller, (state, tx) => {
     player = access.writer(edit state, tx, hunt)
-    shelf = change_shelf(edit state, player, edition, tx.now, it => it.renew(player.team_id))
+    shelf = change_shelf(edit state, player, edition, tx.now, :renew)
     http.json_of(200, view(player, edition, shelf))
   })
 }
@@ -89,7 +77,7 @@ fn renew(caller: SignedIn<Text>, request: Request, hunt: Str, edition: Int) -> R
 fn give_back(caller: SignedIn<Text>, request: Request, hunt: Str, edition: Int) -> Response {
   database.write(request, caller, (state, tx) => {
     player = access.writer(edit state, tx, hunt)
-    _ = change_shelf(edit state, player, edition, tx.now, it => it.leave(player.team_id))
+    _ = change_shelf(edit state, player, edition, tx.now, :leave)
     http.empty(204)
   })
 }

@@ -76,5 +76,40 @@ pub State is saved_state.Stored {
     kept_shelves_go_forward =
       tx.keeps_rule("a shelf is never removed or turned back", shelves_go_forward)
     proved require kept_shelves_go_forward
+
+    lines_are_fair = shelves.all_changes(before.shelves, ((hunt_id, edition), _, now) => {
+      now is some(shelf)
+        and before.turn_of(tx.user_id, hunt_id, tx.now) is some(turn)
+        and before.is_one_move(turn, edition, shelf)
+    })
+
+    kept_lines_are_fair =
+      tx.keeps_rule("a line changes only by one move of the caller's team", lines_are_fair)
+    proved require kept_lines_are_fair
   }
+}
+
+// Whom a change is for, and on which day. The rules work this out for themselves, so that they
+// don't rely on access.stet.
+data Turn { hunt_id: Text, team_id: Text, branch: Branch, today: Day }
+
+// It's none unless the member is on a team, and the hunt is running.
+fn State.turn_of(self, member_id: Str, hunt_id: Str, now: Moment) -> Turn? {
+  team_id = try @players.get((member_id, hunt_id))
+  team = try @teams.get((hunt_id, team_id))
+  :running(today) = (try @hunts.get(hunt_id)).phase_at(now) else return none
+  Turn { hunt_id, team_id, branch: team.branch, today }
+}
+
+// Whether one move of the team's turns today's shelf into that one. So all that shelf.stet proves
+// of a move is true of every shelf that's saved.
+fn State.is_one_move(self, turn: Turn, edition: Int, saved: Shelf) -> Bool {
+  was = @shelf(turn.hunt_id, edition, turn.today) catch _ { return false }
+  gives(was, turn.team_id, :request(turn.branch), saved)
+    or gives(was, turn.team_id, :renew, saved)
+    or gives(was, turn.team_id, :leave, saved)
+}
+
+fn gives(was: Shelf, team_id: Str, move: Move, saved: Shelf) -> Bool {
+  (was.after(team_id, move) catch _ { return false }) == saved
 }

@@ -16,6 +16,9 @@ pub data Loan { home: Branch, sent: Day, arrives: Int, due: Int }
 // A team's place in the line. It has no loan while the team is waiting.
 pub data Place { team: Text, branch: Branch, since: Day, loan: Loan? = none }
 
+// All that a team can do to a line.
+pub type Move = request(Branch) | renew | leave
+
 pub type Refusal = already_requested | not_requested | not_in_hand | rival_waiting
 
 pub type Shelf {
@@ -132,8 +135,15 @@ pub fn Shelf.is_in_hand(self, team: Str) -> Bool {
 
 pub fn Shelf.has_reached(self, team: Str) -> Bool { @readers.has(team) }
 
+// The shelf as it is on that day, if nobody makes a move until then.
+pub fn Shelf.on(take self, today: Day) -> Shelf {
+  var shelf = take self
+  shelf.advance_to(today)
+  shelf
+}
+
 // A shelf never goes back, even if the clock does.
-pub fn Shelf.advance_to(edit self, today: Day) {
+fn Shelf.advance_to(edit self, today: Day) {
   claim @day == max(old @day, today)
   claim extends_no_loan(old @line, @line)
 
@@ -257,7 +267,18 @@ fn send_copies(edit line: List<Place>, edit free: List<Branch>, today: Day) {
   }
 }
 
-pub fn Shelf.request(edit self, team: Str, branch: Branch) {
+pub fn Shelf.after(take self, team: Str, move: Move) -> Shelf {
+  var shelf = take self
+  match move {
+    :request(branch) => shelf.request(team, branch)
+    :renew => shelf.renew(team)
+    :leave => shelf.leave(team)
+  }
+
+  shelf
+}
+
+fn Shelf.request(edit self, team: Str, branch: Branch) {
   // A request joins the back of the line.
   claim fails == (old @line).any(place => place.team == team)
   claim if succeeds {
@@ -276,7 +297,7 @@ pub fn Shelf.request(edit self, team: Str, branch: Branch) {
 
 // The new period starts today, and not when the old one ends. Otherwise a rival who asked tomorrow
 // could wait for nearly two.
-pub fn Shelf.renew(edit self, team: Str) {
+fn Shelf.renew(edit self, team: Str) {
   claim if (old @line).any(place => place.loan is none) { fails and @line == old @line }
   claim succeeds == ((old self).is_in_hand(team) and (old @line).all(it => it.loan is not none))
   claim @line.size == (old @line).size and every at, was in old @line {
@@ -296,7 +317,7 @@ pub fn Shelf.renew(edit self, team: Str) {
 }
 
 // Returns the team's copy, or gives up its place if it's still waiting.
-pub fn Shelf.leave(edit self, team: Str) {
+fn Shelf.leave(edit self, team: Str) {
   claim extends_no_loan(old @line, @line)
   claim @line.all(place => place.team != team)
   claim if (old @line).find_where(place => place.team == team) is some(at) {

@@ -55,7 +55,7 @@ test "a team that asks again goes behind its rival" {
 }
 
 type Name = owls | moths | mice | wrens
-type Move = request | renew | leave
+type Step = request | renew | leave
 type Copies = List<Branch> where 1 <= it.size <= 3
 
 // This watches from outside, and counts the days on which each team has a copy and a rival waits.
@@ -68,7 +68,7 @@ test "whatever teams do for a month, none keeps a waiting rival from a book for 
     shelf.advance_to(day)
     for _ in 0..rng.below(6) {
       team = Name.all[rng.below(4)]
-      match [Move.request, :request, :renew, :renew, :renew, :leave][rng.below(6)] {
+      match [Step.request, :request, :renew, :renew, :renew, :leave][rng.below(6)] {
         :request => shelf.request(team.name, Branch.all[Int(team)]) catch _ {}
         :renew => shelf.renew(team.name) catch _ {}
         :leave => {

@@ -9,7 +9,7 @@ import ./branches { Branch }
 import ./calendar { Day, Phase, Schedule }
 import ./catalog { Catalog }
 import ./scoring { Score }
-import ./shelf { Shelf }
+import ./shelf { Move, Shelf }
 
 pub const organizer_role = 1
 
@@ -76,19 +76,18 @@ pub fn State.mark_time(edit self, hunt_id: Str, now: Moment) -> Hunt {
 
 // An edition's shelf as it is today. Fails with 404 if there's no such edition.
 pub fn State.shelf(self, hunt_id: Str, edition: Int, today: Day) -> Shelf {
-  var shelf = @shelves.get((hunt_id, edition))
+  saved = @shelves.get((hunt_id, edition))
     else Shelf(error.found(@catalog(hunt_id).editions.get(edition)).copies)
-  shelf.advance_to(today)
-  shelf
+  saved.on(today)
 }
 
 // The editions that a team has on loan or is waiting for today, with their shelves.
 pub fn State.shelves_with(self, hunt_id: Str, team_id: Str, today: Day) -> List<(Int, Shelf)> {
   var found = List<(Int, Shelf)>()
   for row in @shelves.all().under(hunt_id) {
-    var shelf = row.value()
-    if shelf.place_of(team_id) is none { continue }  // Time never adds a team to a line.
-    shelf.advance_to(today)
+    saved = row.value()
+    if saved.place_of(team_id) is none { continue }  // Time never adds a team to a line.
+    shelf = saved.on(today)
     if shelf.place_of(team_id) is not none { found.push((row.key().1, shelf)) }
   }
 
@@ -97,10 +96,22 @@ pub fn State.shelves_with(self, hunt_id: Str, team_id: Str, today: Day) -> List<
 
 // A team that has finished has no more use for its books, or for its places in line.
 pub fn State.return_all_books(edit self, hunt_id: Str, team_id: Str, today: Day) {
-  for (edition, _) in @shelves_with(hunt_id, team_id, today) {
-    var shelf = @shelf(hunt_id, edition, today)
-    shelf.leave(team_id) catch _ { panic("the team is in this shelf's line") }
-    @shelves.put((hunt_id, edition), shelf)
+  claim every key: (Text, Int) {
+    identical(@shelves.row(key), (old @shelves).row(key))
+      or (key.0 == hunt_id
+        and (old @shelves).row(key) is some(saved)
+        and @shelves.row(key) is some(shelf)
+        and shelf.day >= saved.day
+        and gives(saved.on(today), team_id, :leave, shelf))
+  }
+
+  for key in @shelves.keys_in(:under(hunt_id)) {
+    saved = @shelves.get(key) else panic("the key was just listed")
+    if saved.place_of(team_id) is none { continue }
+
+    // It's refused if the team's loan has run out since the shelf was saved.
+    shelf = saved.on(today).after(team_id, :leave) catch _ { continue }
+    @shelves.put(key, shelf)
   }
 }
 

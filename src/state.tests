@@ -17,10 +17,8 @@ fn hunt_named(name: Name) -> Hunt {
 
 fn team_named(name: Name) -> Team { Team { name, branch: :corrin } }
 
-fn shelf_on(day: Day) -> Shelf {
-  var shelf = Shelf([:corrin])
-  shelf.advance_to(day)
-  shelf
+fn make_move(edit state: State, team_id: Str, edition: Int, move: Move, day: Day = today) {
+  state.shelves.put(("march", edition), state.shelf("march", edition, day).after(team_id, move))
 }
 
 // Olga is the organizer. Ann plays for the Owls, Bo for the Moths, and Di for the Wrens, who won.
@@ -36,7 +34,13 @@ fn small_game() -> State {
   state.players.insert(("ann", "march"), "owls")
   state.players.insert(("bo", "march"), "moths")
   state.photocopies.insert(("owls", 1, 10), Photocopy { arrives: 3 })
-  state.shelves.insert(("march", 1), shelf_on(4))
+
+  // The Owls have the only copy of book 1, and the Moths are waiting. The Owls have book 2 too.
+  for edition in [1, 2] {
+    state.shelves.insert(("march", edition), Shelf([:corrin]).after("owls", :request(:corrin)))
+  }
+
+  make_move(edit state, "moths", 1, :request(:corrin), day: 4)
   state
 }
 
@@ -115,9 +119,34 @@ test "a team can make 2,000 requests" {
 
 test "a shelf is never removed or turned back" {
   rule = "a shelf is never removed or turned back"
-  expect broken_by("ann", state => state.shelves.put(("march", 1), shelf_on(today))) is none
-  expect broken_by("ann", state => state.shelves.put(("march", 1), shelf_on(3))) == rule
+  expect broken_by("ann", state => state.shelves.put(("march", 1), Shelf([:corrin]))) == rule
   expect broken_by("ann", state => state.shelves.remove(("march", 1))) == rule
+}
+
+test "a line changes only by one move of the caller's team" {
+  rule = "a line changes only by one move of the caller's team"
+  expect broken_by("ann", state => make_move(edit state, "owls", 1, :leave)) is none
+  expect broken_by("ann", state => make_move(edit state, "owls", 2, :renew)) is none
+  expect broken_by("bo", state => make_move(edit state, "moths", 2, :request(:corrin))) is none
+
+  // A rival's place is dropped.
+  expect broken_by(each("ann", "olga"), state => make_move(edit state, "moths", 1, :leave)) == rule
+
+  // A team acts from another branch, or on another day.
+  expect broken_by("bo", state => make_move(edit state, "moths", 2, :request(:dunmere))) == rule
+  expect broken_by("ann", state => make_move(edit state, "owls", 2, :renew, each(4, 6))) == rule
+
+  // A team puts itself back with a new loan.
+  expect rule == broken_by("ann", state => {
+    make_move(edit state, "owls", 2, :leave)
+    make_move(edit state, "owls", 2, :request(:corrin))
+  })
+
+  // A fresh shelf forgets its line, or has copies that the catalog doesn't.
+  fresh = Shelf(List.filled(4, Branch.corrin)).on(today)
+  asked = fresh.after("owls", :request(:corrin))
+  expect broken_by("ann", state => state.shelves.put(("march", each(1, 3)), each(fresh, asked)))
+    == rule
 }
 
 test "a team's result is final" {
