@@ -86,6 +86,24 @@ pub State is saved_state.Stored {
     kept_lines_are_fair =
       tx.keeps_rule("a line changes only by one move of the caller's team", lines_are_fair)
     proved require kept_lines_are_fair
+
+    kept_photocopies_are_paid_for = tx.keeps_rule(
+      "a new photocopy is the caller's team's, is paid for, and takes two days",
+      photocopies_are_paid_for(before, after, tx),
+    )
+    proved require kept_photocopies_are_paid_for
+
+    kept_places_are_paid_for = tx.keeps_rule(
+      "a change takes at most one place in line, and pays for it",
+      places_are_paid_for(before, after, tx),
+    )
+    proved require kept_places_are_paid_for
+
+    kept_charges_add_up = tx.keeps_rule(
+      "a team is charged once for each photocopy and place that it gets",
+      charges_add_up(before, after),
+    )
+    proved require kept_charges_add_up
   }
 }
 
@@ -112,4 +130,52 @@ fn State.is_one_move(self, turn: Turn, edition: Int, saved: Shelf) -> Bool {
 
 fn gives(was: Shelf, team_id: Str, move: Move, saved: Shelf) -> Bool {
   (was.after(team_id, move) catch _ { return false }) == saved
+}
+
+// A photocopy's key doesn't name its hunt, so that comes from the team that was charged.
+fn photocopies_are_paid_for(before: State, after: State, tx: Tx) -> Bool {
+  after.photocopies.all_changes(before.photocopies, ((team_id, _, _), _, photocopy) => {
+    not after.teams.all_changes(before.teams, ((hunt_id, charged_id), _, _) => {
+      is_payer = charged_id == team_id
+        and before.turn_of(tx.user_id, hunt_id, tx.now) is some(turn)
+        and turn.team_id == team_id
+        and photocopy?.arrives == turn.today + 2
+      not is_payer
+    })
+  })
+}
+
+// No other team can gain a place, since a line changes only by the caller's move.
+fn places_are_paid_for(before: State, after: State, tx: Tx) -> Bool {
+  after.shelves.all_changes(before.shelves, (key, was, now) => {
+    (hunt_id, _) = key
+    team_id = before.players.get((tx.user_id, hunt_id)) else return false
+    if not gains_place(team_id, was, now) { return true }
+
+    is_only_shelf = after.shelves.all_changes(before.shelves, (other, _, _) => other == key)
+    is_only_shelf and after.requests_of(hunt_id, team_id) > before.requests_of(hunt_id, team_id)
+  })
+}
+
+fn charges_add_up(before: State, after: State) -> Bool {
+  after.teams.all_changes(before.teams, ((hunt_id, team_id), was, _) => {
+    charged = after.requests_of(hunt_id, team_id) - before.requests_of(hunt_id, team_id)
+    if was is none { return charged == 0 }
+
+    pages = after.photocopies.count_under(team_id) - before.photocopies.count_under(team_id)
+    has_no_new_place = after.shelves.all_changes(before.shelves, (key, earlier, later) => {
+      key.0 != hunt_id or not gains_place(team_id, earlier, later)
+    })
+
+    charged == pages + if has_no_new_place { 0 } else { 1 }
+  })
+}
+
+fn State.requests_of(self, hunt_id: Str, team_id: Str) -> Size {
+  @teams.get((hunt_id, team_id))?.score.requests else 0
+}
+
+// The earlier line may list the team too, with a loan that has run out since it was saved.
+fn gains_place(team_id: Str, earlier: Shelf?, later: Shelf?) -> Bool {
+  later?.place_of(team_id) is some(place) and earlier?.place_of(team_id)?.since != place.since
 }

@@ -137,6 +137,9 @@ pub fn Shelf.has_reached(self, team: Str) -> Bool { @readers.has(team) }
 
 // The shelf as it is on that day, if nobody makes a move until then.
 pub fn Shelf.on(take self, today: Day) -> Shelf {
+  claim result.day == max(@day, today)
+  claim if today <= @day { identical(result, self) }
+
   var shelf = take self
   shelf.advance_to(today)
   shelf
@@ -268,6 +271,12 @@ fn send_copies(edit line: List<Place>, edit free: List<Branch>, today: Day) {
 }
 
 pub fn Shelf.after(take self, team: Str, move: Move) -> Shelf {
+  claim if succeeds {
+    result.day == @day
+      and (@place_of(team) is none) == (move is :request(_))
+      and (result.place_of(team) is none) == (move is :leave)
+  }
+
   var shelf = take self
   match move {
     :request(branch) => shelf.request(team, branch)

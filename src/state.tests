@@ -21,6 +21,21 @@ fn make_move(edit state: State, team_id: Str, edition: Int, move: Move, day: Day
   state.shelves.put(("march", edition), state.shelf("march", edition, day).after(team_id, move))
 }
 
+// Saves a photocopy of a page of book 1, and charges nobody.
+fn add_page(edit state: State, team_id: Str, page: Int, arrives: Int = today + 2) {
+  state.photocopies.insert((team_id, 1, page), Photocopy { arrives })
+}
+
+fn order_page(edit state: State, team_id: Str, arrives: Int = today + 2) {
+  add_page(edit state, team_id, 11, arrives)
+  state.charge_request("march", team_id)
+}
+
+fn borrow(edit state: State, team_id: Str, edition: Int) {
+  make_move(edit state, team_id, edition, :request(:corrin))
+  state.charge_request("march", team_id)
+}
+
 // Olga is the organizer. Ann plays for the Owls, Bo for the Moths, and Di for the Wrens, who won.
 fn small_game() -> State {
   var state = State {}
@@ -98,8 +113,8 @@ test "only an organizer picks a team's players" {
 }
 
 test "only its own players change a team's score" {
-  expect broken_by("ann", state => state.charge_request("march", "owls")) is none
-  expect broken_by(each("bo", "olga"), state => state.charge_request("march", "owls"))
+  expect broken_by("ann", state => order_page(edit state, "owls")) is none
+  expect broken_by(each("bo", "olga"), state => order_page(edit state, "owls"))
     == "only its own players change a team's score"
 }
 
@@ -127,7 +142,7 @@ test "a line changes only by one move of the caller's team" {
   rule = "a line changes only by one move of the caller's team"
   expect broken_by("ann", state => make_move(edit state, "owls", 1, :leave)) is none
   expect broken_by("ann", state => make_move(edit state, "owls", 2, :renew)) is none
-  expect broken_by("bo", state => make_move(edit state, "moths", 2, :request(:corrin))) is none
+  expect broken_by("bo", state => borrow(edit state, "moths", 2)) is none
 
   // A rival's place is dropped.
   expect broken_by(each("ann", "olga"), state => make_move(edit state, "moths", 1, :leave)) == rule
@@ -147,6 +162,59 @@ test "a line changes only by one move of the caller's team" {
   asked = fresh.after("owls", :request(:corrin))
   expect broken_by("ann", state => state.shelves.put(("march", each(1, 3)), each(fresh, asked)))
     == rule
+}
+
+test "a new photocopy is the caller's team's, is paid for, and takes two days" {
+  rule = "a new photocopy is the caller's team's, is paid for, and takes two days"
+  expect broken_by("ann", state => add_page(edit state, "owls", 11)) == rule
+  expect broken_by("ann", state => order_page(edit state, "owls", today + each(1, 3))) == rule
+  expect rule == broken_by("ann", state => {
+    add_page(edit state, "moths", 11)
+    state.charge_request("march", "owls")
+  })
+}
+
+test "a change takes at most one place in line, and pays for it" {
+  rule = "a change takes at most one place in line, and pays for it"
+  expect broken_by("bo", state => make_move(edit state, "moths", each(2, 3), :request(:corrin)))
+    == rule
+  expect rule == broken_by("bo", state => {
+    borrow(edit state, "moths", 2)
+    make_move(edit state, "moths", 3, :request(:corrin))
+  })
+}
+
+test "asking again for a book that has gone back is a new request" {
+  var before = small_game()
+  _ = before.hunts.update("march", it => { it.reached = :running(8) })
+  ask = Move.request(:corrin)
+  expect broken_by("ann", state => make_move(edit state, "owls", 2, ask, day: 8), before)
+    == "a change takes at most one place in line, and pays for it"
+  expect none == broken_by("ann", state => {
+    make_move(edit state, "owls", 2, ask, day: 8)
+    state.charge_request("march", "owls")
+  }, before)
+}
+
+type Mischarge = for_nothing | page_twice | book_twice | two_for_one | for_renewal | refund
+
+test "a team is charged once for each photocopy and place that it gets" {
+  var before = small_game()
+  before.charge_request("march", "owls")
+  broken = broken_by("ann", state => {
+    match each(Mischarge.all) {
+      :for_nothing => {}
+      :page_twice => order_page(edit state, "owls")
+      :book_twice => borrow(edit state, "owls", 3)
+      :two_for_one => for page in [11, 12] { add_page(edit state, "owls", page) }
+      :for_renewal => make_move(edit state, "owls", 2, :renew)
+      :refund => return state.teams.put(("march", "owls"), team_named("Owls"))
+    }
+
+    state.charge_request("march", "owls")
+  }, before)
+
+  expect broken == "a team is charged once for each photocopy and place that it gets"
 }
 
 test "a team's result is final" {
