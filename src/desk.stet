@@ -1,43 +1,56 @@
-// What a team may read. A page leaves the server only through here.
-import error
-import ./access { Player }
-import ./calendar { Day }
-import ./catalog { Link }
-import ./printing { IndexEntry, Page }
-import ./state { State }
+// Every way in which anything gets into or out of the stored catalogs. The table is private, so a
+// route has no other way to reach a chain, a passage or a clue.
+part of state
 
-fn has_photocopy(state: State, player: Player, link: Link, today: Day) -> Bool {
-  state.photocopies.get((player.team_id, link.edition, link.page)) is some(photocopy)
+fn State.catalog(self, hunt_id: Str) -> Frozen<Catalog> { error.found(@catalogs.get(hunt_id)) }
+
+// Fails with 404 if there's no such hunt.
+pub fn State.listing(self, hunt_id: Str) -> Listing { Listing(@catalog(hunt_id)) }
+
+// A catalog that's yet to be saved. The route that sets up its hunt can't look inside.
+pub type NewCatalog { catalog: Frozen<Catalog> }
+
+pub fn NewCatalog.draw(request: Request, scale: invention.Scale) -> NewCatalog {
+  // Nobody chooses or sees the seed, since it would give them the answer.
+  seed = (i128(Random.below(1 << 62)) << 62) + Random.below(1 << 62)
+  NewCatalog { catalog: request.compute(() => Frozen.of(invention.invent(seed, scale))) }
+}
+
+pub fn State.add_hunt(edit self, id: Str, take hunt: Hunt, new: NewCatalog) {
+  @hunts.insert(id, hunt)
+  @catalogs.insert(id, new.catalog)
+}
+
+pub fn State.read_clue(self, player: Player, now: Moment) -> Clue {
+  _ = player.today(now)
+  @catalog(player.hunt_id).clue
+}
+
+fn State.has_photocopy(self, player: Player, link: Link, today: Day) -> Bool {
+  @photocopies.get((player.team_id, link.edition, link.page)) is some(photocopy)
     and photocopy.arrives <= today
 }
 
-fn has_book(state: State, player: Player, edition: Int, today: Day) -> Bool {
-  state.shelf(player.hunt_id, edition, today).is_in_hand(player.team_id)
+fn State.has_book(self, player: Player, edition: Int, today: Day) -> Bool {
+  @shelf(player.hunt_id, edition, today).is_in_hand(player.team_id)
 }
 
-// Whether that page has ever reached the team, alone or in its book.
-pub fn has_received(state: State, player: Player, link: Link, today: Day) -> Bool {
-  if not state.catalog(player.hunt_id).has_page(link) { return false }
-  has_photocopy(state, player, link, today)
-    or state.shelf(player.hunt_id, link.edition, today).has_reached(player.team_id)
-}
-
-pub fn read_page(state: State, player: Player, link: Link, today: Day) -> Page {
+pub fn State.read_page(self, player: Player, link: Link, now: Moment) -> Page {
   claim if succeeds {
-    (state.photocopies.row((player.team_id, link.edition, link.page)) is some(it)
-        and it.arrives <= today)
-      or has_book(state, player, link.edition, today)
+    (@photocopies.row((player.team_id, link.edition, link.page)) is some(it)
+        and it.arrives <= player.today(now))
+      or @has_book(player, link.edition, player.today(now))
   }
 
   claim if succeeds {
-    result == printing.page(state.catalog(player.hunt_id).editions[link.edition], link.page)
+    result == printing.page(@catalog(player.hunt_id).editions[link.edition], link.page)
   }
 
-  catalog = state.catalog(player.hunt_id)
+  today = player.today(now)
+  catalog = @catalog(player.hunt_id)
   edition = error.found(catalog.editions.get(link.edition))
   if not edition.has_page(link.page) { fail error.not_found() }
-  if not has_photocopy(state, player, link, today)
-      and not has_book(state, player, link.edition, today) {
+  if not @has_photocopy(player, link, today) and not @has_book(player, link.edition, today) {
     fail error.forbidden("Your team doesn't have that page.", code: "not_in_hand")
   }
 
@@ -45,15 +58,49 @@ pub fn read_page(state: State, player: Player, link: Link, today: Day) -> Page {
 }
 
 // An index can't be photocopied, which is what makes a loan worth its wait.
-pub fn read_index(state: State, player: Player, edition: Int, today: Day) -> List<IndexEntry> {
-  claim if succeeds { has_book(state, player, edition, today) }
+pub fn State.read_index(self, player: Player, edition: Int, now: Moment) -> List<IndexEntry> {
+  claim if succeeds { @has_book(player, edition, player.today(now)) }
   claim if succeeds {
-    result == printing.index(state.catalog(player.hunt_id).editions[edition])
+    result == printing.index(@catalog(player.hunt_id).editions[edition])
   }
 
-  if not has_book(state, player, edition, today) {
+  if not @has_book(player, edition, player.today(now)) {
     fail error.forbidden("Your team doesn't have that book.", code: "not_in_hand")
   }
 
-  printing.index(state.catalog(player.hunt_id).editions[edition])
+  printing.index(@catalog(player.hunt_id).editions[edition])
+}
+
+// Whether that page has ever reached the team, alone or in its book.
+fn State.has_received(self, player: Player, link: Link, today: Day) -> Bool {
+  if not @listing(player.hunt_id).has_page(link) { return false }
+  @has_photocopy(player, link, today)
+    or @shelf(player.hunt_id, link.edition, today).has_reached(player.team_id)
+}
+
+// Saves the verdict on a team's chain, and returns the team's score.
+pub fn State.judge(edit self, player: Player, chain: [Link], now: Moment) -> Score {
+  today = player.today(now)
+
+  // This comes before any look at the answer, so a refusal costs nothing and tells nothing.
+  if not chain.all(link => @has_received(player, link, today)) {
+    fail error.conflict(
+      "A chain can only cite pages that have reached your team.",
+      code: "not_received",
+    )
+  }
+
+  answer = @catalog(player.hunt_id).chain
+  @change_score(player.hunt_id, player.team_id, score => {
+    score.judge(chain, answer, Finish { day: today, at: now })
+  })
+}
+
+// The whole catalog, once the organizer has published the solution.
+pub fn State.published_catalog(self, hunt_id: Str) -> Frozen<Catalog> {
+  if error.found(@hunts.get(hunt_id)).reached is not :over {
+    fail error.conflict("The solution hasn't been published.", code: "not_published")
+  }
+
+  @catalog(hunt_id)
 }

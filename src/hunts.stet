@@ -6,7 +6,7 @@ import server/http { Created, Reply, Request, Response, SignedIn, Staff }
 import server/verbs { Verbs }
 import ./calendar { DaySeconds, Schedule }
 import ./invention
-import ./state { database, Hunt, Name }
+import ./state { database, Hunt, Name, NewCatalog }
 
 pub fn add_routes(edit router: http.Router<Text>) {
   router.write("POST /hunts", create)
@@ -46,10 +46,7 @@ data NewHunt is Json { name: Name, starts: Moment? = none, day_seconds: DaySecon
 const latest_start = Moment.from_seconds(253_370_764_800)  // 9999-01-01
 
 fn create(organizer: Staff<Text>, request: Request, new: NewHunt) -> Response {
-  // Nobody chooses or sees the seed, since it would give them the answer.
-  seed = (i128(Random.below(1 << 62)) << 62) + Random.below(1 << 62)
-  scale = settings.Given<Setup>.get().scale
-  catalog = request.compute(() => Frozen.of(invention.invent(seed, scale)))
+  catalog = NewCatalog.draw(request, settings.Given<Setup>.get().scale)
 
   database.write(request, organizer, (state, tx) => {
     starts: Moment = new.starts else tx.now
@@ -58,8 +55,7 @@ fn create(organizer: Staff<Text>, request: Request, new: NewHunt) -> Response {
 
     id = tx.new_id()
     hunt = Hunt { name: new.name, schedule: Schedule { starts, day_seconds: new.day_seconds } }
-    state.hunts.insert(id, hunt)
-    state.catalogs.insert(id, catalog)
+    state.add_hunt(id, hunt, catalog)
     Created(view(id, state.mark_time(id, tx.now), tx.now)).respond()
   })
 }

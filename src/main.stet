@@ -10,7 +10,6 @@ import server/http
 import server/members
 import server/saved_state
 import ./accounts
-import ./desk
 import ./hunts
 import ./invention
 import ./loans
@@ -19,13 +18,16 @@ import ./printing
 import ./reading
 import ./results
 import ./search
-import ./state { database, organizer_role }
+import ./state { database, NewCatalog, organizer_role, State }
 import ./teams
 
 // Whatever routes are added, a book's pages and index are printed only once the desk has checked
 // that the team has them.
-claim never uses printing.page except [desk.read_page]
-claim never uses printing.index except [desk.read_index]
+claim never uses printing.page except [State.read_page]
+claim never uses printing.index except [State.read_index]
+
+// Nor can a route invent a catalog of its own, and read that before it's saved.
+claim never uses invention.invent except [NewCatalog.draw]
 
 fn add_routes(edit router: http.Router<Text>) {
   accounts.add_routes(edit router)

@@ -30,7 +30,7 @@ fn create(caller: SignedIn<Text>, request: Request, hunt: Str, link: Link) -> Re
   database.write(request, caller, (state, tx) => {
     player = access.writer(edit state, tx, hunt)
     today = player.today(tx.now)
-    if not state.catalog(hunt).has_page(link) {
+    if not state.listing(hunt).has_page(link) {
       fail error.bad_request("The catalog has no such page.", code: "no_such_page")
     }
 

@@ -4,7 +4,6 @@ import server/http { Request, SignedIn }
 import server/verbs { Verbs }
 import ./access
 import ./catalog { Link }
-import ./desk
 import ./printing { IndexEntry, Page }
 import ./state { database }
 
@@ -19,8 +18,7 @@ data ClueView is Json { quotation: Text, footnote: Text }
 fn show_clue(caller: SignedIn<Text>, request: Request, hunt: Str) -> ClueView {
   now = Clock.now()
   database.read(request, state => {
-    _ = access.reader(state, caller, hunt).today(now)
-    clue = state.catalog(hunt).clue
+    clue = state.read_clue(access.reader(state, caller, hunt), now)
     ClueView { quotation: clue.wording, footnote: clue.footnote.printed() }
   })
 }
@@ -28,8 +26,7 @@ fn show_clue(caller: SignedIn<Text>, request: Request, hunt: Str) -> ClueView {
 fn show_page(caller: SignedIn<Text>, request: Request, hunt: Str, edition: Int, page: Int) -> Page {
   now = Clock.now()
   database.read(request, state => {
-    player = access.reader(state, caller, hunt)
-    desk.read_page(state, player, Link { edition, page }, player.today(now))
+    state.read_page(access.reader(state, caller, hunt), Link { edition, page }, now)
   })
 }
 
@@ -38,7 +35,6 @@ data Index is Json { entries: List<IndexEntry> }
 fn show_index(caller: SignedIn<Text>, request: Request, hunt: Str, edition: Int) -> Index {
   now = Clock.now()
   database.read(request, state => {
-    player = access.reader(state, caller, hunt)
-    Index { entries: desk.read_index(state, player, edition, player.today(now)) }
+    Index { entries: state.read_index(access.reader(state, caller, hunt), edition, now) }
   })
 }

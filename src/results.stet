@@ -5,9 +5,7 @@ import server/http { Request, Response, SignedIn, Staff }
 import server/verbs { Verbs }
 import ./access
 import ./catalog { Link }
-import ./desk
 import ./footnotes
-import ./scoring { Finish }
 import ./state { database }
 
 pub fn add_routes(edit router: http.Router<Text>) {
@@ -26,23 +24,12 @@ data Verdict is Json { correct: Bool, points: Int? }
 fn submit(caller: SignedIn<Text>, request: Request, hunt: Str, submission: Submission) -> Response {
   database.write(request, caller, (state, tx) => {
     player = access.writer(edit state, tx, hunt)
-    today = player.today(tx.now)
-
-    // This comes before any look at the answer, so a refusal costs nothing and tells nothing.
-    if not submission.chain.all(link => desk.has_received(state, player, link, today)) {
-      fail error.conflict(
-        "A chain can only cite pages that have reached your team.",
-        code: "not_received",
-      )
+    score = state.judge(player, submission.chain, tx.now)
+    correct = score.finish is not none
+    if correct {
+      state.return_all_books(hunt, player.team_id, player.today(tx.now))
     }
 
-    answer = state.catalog(hunt).chain
-    score = state.change_score(hunt, player.team_id, it => {
-      it.judge(submission.chain, answer, Finish { day: today, at: tx.now })
-    })
-
-    correct = score.finish is not none
-    if correct { state.return_all_books(hunt, player.team_id, today) }
     http.json_of(200, Verdict { correct, points: score.points() })
   })
 }
@@ -94,11 +81,7 @@ data Solution is Json { chain: List<SolutionLink> }
 
 fn show_solution(_: SignedIn<Text>, request: Request, hunt: Str) -> Solution {
   database.read(request, state => {
-    if error.found(state.hunts.get(hunt)).reached is not :over {
-      fail error.conflict("The solution hasn't been published.", code: "not_published")
-    }
-
-    catalog = state.catalog(hunt)
+    catalog = state.published_catalog(hunt)
     chain = catalog.chain.map(link => {
       edition = catalog.editions[link.edition]
       passage = edition.passage_on(link.page) else panic("a chain's link has its passage")

@@ -125,12 +125,12 @@ test "an ungarbled footnote finds the edition that it cites, and no other of tha
   seed: i128,
   picks: List<u16>,
 ) {
-  catalog = invention.invent(seed)
+  catalog = Frozen.of(invention.invent(seed))
   for pick in picks {
     id = Int(pick) % catalog.editions.size
     cited = catalog.editions[id]
     citation = without_page(footnotes.cite(cited, 10, :intact).printed())
-    found = find(catalog, Wanted { q: citation }).editions.map(it => it.id)
+    found = find(Listing(catalog), Wanted { q: citation }).editions.map(it => it.id)
     expect found.filter(other => catalog.editions[other].work == cited.work) == [id]
   }
 }
@@ -156,9 +156,9 @@ test "punctuation gives the same reply as spaces in its place" (
     spaced.add("{word} ")
   }
 
-  catalog = invention.invent(seed)
-  expect find(catalog, Wanted { q: punctuated, from, limit })
-    == find(catalog, Wanted { q: spaced, from, limit })
+  listing = Listing(Frozen.of(invention.invent(seed)))
+  expect find(listing, Wanted { q: punctuated, from, limit })
+    == find(listing, Wanted { q: spaced, from, limit })
 }
 
 test "white space and the 36 marks separate words, and other characters don't" {

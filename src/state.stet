@@ -1,14 +1,20 @@
-// The stored data. rules.stet has the rules that every change to it follows.
-part rules
+// The stored data. rules.stet has the rules that every change to it follows, and desk.stet says who
+// may read what of a catalog. Keep routes out of this module, since it can read all of one.
+part desk, rules
 
 import error
 import unicode
+import server/http { Request }
 import server/saved_state { Tx }
 import server/store
+import ./access { Player }
 import ./branches { Branch }
 import ./calendar { Day, Phase, Schedule }
-import ./catalog { Catalog }
-import ./scoring { Score }
+import ./catalog { Catalog, Clue, Link }
+import ./invention
+import ./listing { Listing }
+import ./printing { IndexEntry, Page }
+import ./scoring { Finish, Score }
 import ./shelf { Move, Shelf }
 
 pub const organizer_role = 1
@@ -48,7 +54,7 @@ pub PlayerIndexes is store.Indexes<(Text, Text), Text> {
 pub type State {
   pub hunts: store.Table<Text, Hunt> = store.Table(),
   // Each is saved whole, so that a later release's inventions can't alter a hunt that has begun.
-  pub catalogs: store.Table<Text, Frozen<Catalog>> = store.Table(),
+  catalogs: store.Table<Text, Frozen<Catalog>> = store.Table(),
   // By hunt and team.
   pub teams: store.Table<(Text, Text), Team, store.InMemory, TeamIndexes> = store.Table(),
   // The id of a member's team, by member and hunt.
@@ -63,9 +69,6 @@ pub State is store.Tables
 
 pub const database = saved_state.Database<State>.new()
 
-// Fails with 404 if there's no such hunt.
-pub fn State.catalog(self, hunt_id: Str) -> Frozen<Catalog> { error.found(@catalogs.get(hunt_id)) }
-
 // Saves how far a hunt has come, and returns it. Fails with 404 if there's no such hunt.
 pub fn State.mark_time(edit self, hunt_id: Str, now: Moment) -> Hunt {
   var hunt = error.found(@hunts.get(hunt_id))
@@ -77,7 +80,7 @@ pub fn State.mark_time(edit self, hunt_id: Str, now: Moment) -> Hunt {
 // An edition's shelf as it is today. Fails with 404 if there's no such edition.
 pub fn State.shelf(self, hunt_id: Str, edition: Int, today: Day) -> Shelf {
   saved = @shelves.get((hunt_id, edition))
-    else Shelf(error.found(@catalog(hunt_id).editions.get(edition)).copies)
+    else Shelf(error.found(@listing(hunt_id).record(edition)).copies)
   saved.on(today)
 }
 
@@ -117,7 +120,7 @@ pub fn State.return_all_books(edit self, hunt_id: Str, team_id: Str, today: Day)
 }
 
 // Changes a team's score and returns it. Fails with 409 if the change is refused.
-pub fn State.change_score(
+fn State.change_score(
   edit self,
   hunt_id: Str,
   team_id: Str,

@@ -1,7 +1,6 @@
 // These tests break each rule in `State.rules` on purpose. The routes never do, so nothing else
 // would notice if a rule were weakened or removed. Each names the rule that it expects to break,
 // so that another can't stand in for it.
-import ./invention
 
 const today = 5
 const now = Moment.from_seconds(270)
@@ -43,7 +42,7 @@ fn small_game() -> State {
   state.catalogs.insert("march", Frozen.of(invention.invent(1, 1)))
   state.teams.insert(("march", "owls"), team_named("Owls"))
   state.teams.insert(("march", "moths"), team_named("Moths"))
-  won = Score { finish: scoring.Finish { day: 4, at: Moment.epoch() } }
+  won = Score { finish: Finish { day: 4, at: Moment.epoch() } }
   state.teams.insert(("march", "wrens"), Team { ..team_named("Wrens"), score: won })
   state.players.insert(("di", "march"), "wrens")
   state.players.insert(("ann", "march"), "owls")
