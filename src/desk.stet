@@ -73,9 +73,9 @@ pub fn State.read_index(self, player: Player, edition: Int, now: Moment) -> List
 
 // Whether that page has ever reached the team, alone or in its book.
 fn State.has_received(self, player: Player, link: Link, today: Day) -> Bool {
-  if not @listing(player.hunt_id).has_page(link) { return false }
   @has_photocopy(player, link, today)
-    or @shelf(player.hunt_id, link.edition, today).has_reached(player.team_id)
+    or (@shelves.get((player.hunt_id, link.edition)) is some(shelf)
+      and shelf.on(today).has_reached(player.team_id))
 }
 
 // Saves the verdict on a team's chain, and returns the team's score.
@@ -83,7 +83,8 @@ pub fn State.judge(edit self, player: Player, chain: [Link], now: Moment) -> Sco
   today = player.today(now)
 
   // This comes before any look at the answer, so a refusal costs nothing and tells nothing.
-  if not chain.all(link => @has_received(player, link, today)) {
+  listing = @listing(player.hunt_id)
+  if not chain.all(link => listing.has_page(link) and @has_received(player, link, today)) {
     fail error.conflict(
       "A chain can only cite pages that have reached your team.",
       code: "not_received",

@@ -2,9 +2,10 @@
 import tasks
 import server/access_test { Customer }
 import server/request_search
-import server/scenarios { Reply, day, move_clock, wait }
+import server/scenarios { Reply, day, move_clock, served_routes, wait }
 import ./catalog { Link }
 import ./scenes { Game, Side, sign_up, with_hunt, with_small_hunt }
+import ./words
 
 // A customer is a team here, and all of them play in the same hunt.
 fn set_up_customer(name: Str) -> Customer {
@@ -82,15 +83,48 @@ test "whatever fails, a team is charged for just what it gets, and a retry costs
   })
 }
 
+// Every read under the hunt, of book 1 and its page 10, but the standings, which count each
+// team's requests.
+fn reads_under_hunt() -> List<Text> {
+  served_routes()
+    .filter(((method, path)) => method == "GET" and path.starts_with("/hunts/:hunt/"))
+    .map(
+      ((_, path)) => path
+        .replace("/hunts/:hunt", "")
+        .replace(":edition", "1")
+        .replace(":page", "10")
+    )
+    .filter(path => path != "/standings")
+}
+
 test "a rival can't tell which books a team is after" with scenarios {
   with_hunt(() => {
     game = Game.current()
     (ann, bo) = (game.add_team("ann"), game.add_team("bo"))
-    paths = ["/editions", "/editions/1", "/editions/1/pages/10", "/loans", "/photocopies", "/team"]
+    paths = reads_under_hunt()
+    expect paths.has("/editions/1/pages/10") and paths.size >= 10
     before = paths.map(path => bo.get(path).body)
 
     expect ann.request_page(1, 10).status() == 201 and ann.borrow(1).status() == 201
     move_clock(day * 5)
     expect paths.map(path => bo.get(path).body) == before
+  })
+}
+
+// The proofs in secrecy.stet trust each route to pass the real caller and time.
+test "no read shows a quotation before its page has arrived" with scenarios {
+  with_hunt(() => {
+    game = Game.current()
+    ann = game.add_team("ann")
+    expect ann.request_page(1, 10).status() == 201 and ann.borrow(1).status() == 201
+    move_clock(day * 2 - 1m)
+    for path in reads_under_hunt() {
+      for client in [ann.client, game.olga] {
+        reply = client.get("{game.path}{path}")
+        shows_topic = words.topics.any(topic => reply.body.contains(topic))
+        expect shows_topic == (path == "/clue" and reply.status() == 200)
+        expect not reply.contains("the study of")
+      }
+    }
   })
 }

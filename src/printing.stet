@@ -3,6 +3,7 @@
 import json { Json }
 import random { Rng }
 import ./catalog { Edition, Passage }
+import ./languages { Language }
 import ./words
 
 // A translation's page comes with a crib, which is its text in English.
@@ -11,14 +12,19 @@ pub data Page is Json { page: Int, text: Text, crib: Text?, footnote: Text? }
 pub fn page(edition: Edition, number: Int) -> Page {
   require edition.has_page(number)
 
-  var rng = random.stream(i128(edition.work) * 10_000 + edition.imprint.year, number)
-  passage = edition.passage_on(number)
-  middle = if passage is some(it) { quote(edit rng, it) } else { sentence(edit rng, edition) }
-  english = "{sentence(edit rng, edition)} {middle} {sentence(edit rng, edition)}"
+  seed = i128(edition.work) * 10_000 + edition.imprint.year
+  typeset(seed, edition.subject, edition.translation?.language, number, edition.passage_on(number))
+}
+
+// This is given only the page's own passage, so it can't give away another.
+fn typeset(seed: i128, subject: Str, language: Language?, number: Int, passage: Passage?) -> Page {
+  var rng = random.stream(seed, number)
+  middle = if passage is some(it) { quote(edit rng, it) } else { sentence(edit rng, subject) }
+  english = "{sentence(edit rng, subject)} {middle} {sentence(edit rng, subject)}"
   Page {
     page: number,
-    text: edition.language().translate(english),
-    crib: if edition.translation is none { none } else { english },
+    text: (language else :english).translate(english),
+    crib: if language is none { none } else { english },
     footnote: passage?.footnote.map(it => it.printed()),
   }
 }
@@ -33,9 +39,9 @@ pub fn index(edition: Edition) -> List<IndexEntry> {
 
 fn one_of(edit rng: Rng, phrases: [Text]) -> Text { phrases[rng.below(phrases.size)] }
 
-fn sentence(edit rng: Rng, edition: Edition) -> Text {
+fn sentence(edit rng: Rng, subject: Str) -> Text {
   (opening, remark) = (one_of(edit rng, words.openings), one_of(edit rng, words.remarks))
-  "{opening} the study of {edition.subject.lower_ascii()} {remark}, {one_of(edit rng, words.asides)}."
+  "{opening} the study of {subject.lower_ascii()} {remark}, {one_of(edit rng, words.asides)}."
 }
 
 fn quote(edit rng: Rng, passage: Passage) -> Text {

@@ -1,6 +1,6 @@
 // The stored data. rules.stet has the rules that every change to it follows, and desk.stet says who
 // may read what of a catalog. Keep routes out of this module, since it can read all of one.
-part desk, rules
+part desk, rules, secrecy
 
 import error
 import unicode
@@ -10,7 +10,7 @@ import server/store
 import ./access { Player }
 import ./branches { Branch }
 import ./calendar { Day, Phase, Schedule }
-import ./catalog { Catalog, Clue, Link }
+import ./catalog { Catalog, Clue, Edition, Link }
 import ./invention
 import ./listing { Listing }
 import ./printing { IndexEntry, Page }
