@@ -80,6 +80,11 @@ fn State.has_received(self, player: Player, link: Link, today: Day) -> Bool {
 
 // Saves the verdict on a team's chain, and returns the team's score.
 pub fn State.judge(edit self, player: Player, chain: [Link], now: Moment) -> Score {
+  claim if succeeds {
+    (result.finish is not none) == (chain == (old self).catalog(player.hunt_id).chain)
+      and @teams.row((player.hunt_id, player.team_id))?.score == result
+  }
+
   today = player.today(now)
 
   // This comes before any look at the answer, so a refusal costs nothing and tells nothing.

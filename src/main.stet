@@ -17,6 +17,7 @@ import ./photocopies
 import ./printing
 import ./reading
 import ./results
+import ./scoring
 import ./search
 import ./state { database, NewCatalog, organizer_role, State }
 import ./teams
@@ -28,6 +29,9 @@ claim never uses printing.index except [State.read_index]
 
 // Nor can a route invent a catalog of its own, and read that before it's saved.
 claim never uses invention.invent except [NewCatalog.draw]
+
+// And a chain is judged only at the desk, which has the hunt's own to compare it with.
+claim never uses scoring.Score.judge except [State.judge]
 
 fn add_routes(edit router: http.Router<Text>) {
   accounts.add_routes(edit router)

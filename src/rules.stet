@@ -64,6 +64,27 @@ pub State is saved_state.Stored {
     kept_results_are_final = tx.keeps_rule("a team's result is final", results_are_final)
     proved require kept_results_are_final
 
+    finishes_are_earned = teams.all_changes(before.teams, ((hunt_id, team_id), _, now) => {
+      finish = now?.score.finish else return true
+      before.turn_of(tx.user_id, hunt_id, tx.now) is some(turn)
+        and turn.team_id == team_id
+        and finish == Finish { day: turn.today, at: tx.now }
+        and before.has_whole_chain(turn)
+    })
+
+    kept_finishes_are_earned = tx.keeps_rule(
+      "a team finishes today, with every page of the hunt's chain",
+      finishes_are_earned,
+    )
+    proved require kept_finishes_are_earned
+
+    penalties_stay = teams.all_changes(before.teams, (_, was, now) => {
+      (now?.score.wrong_chains else 0) >= (was?.score.wrong_chains else 0)
+    })
+
+    kept_penalties_stay = tx.keeps_rule("a wrong chain is never forgiven", penalties_stay)
+    proved require kept_penalties_stay
+
     photocopies_are_fixed = photocopies.all_old_rows(before.photocopies, _ => false)
     kept_photocopies_are_fixed =
       tx.keeps_rule("a photocopy is never hurried or taken back", photocopies_are_fixed)
@@ -117,6 +138,17 @@ fn State.turn_of(self, member_id: Str, hunt_id: Str, now: Moment) -> Turn? {
   team = try @teams.get((hunt_id, team_id))
   :running(today) = (try @hunts.get(hunt_id)).phase_at(now) else return none
   Turn { hunt_id, team_id, branch: team.branch, today }
+}
+
+// Whether each page of the hunt's own chain has reached the team, alone or in its book.
+fn State.has_whole_chain(self, turn: Turn) -> Bool {
+  catalog = @catalogs.get(turn.hunt_id) else return false
+  catalog.chain.all(link => {
+    photocopy = @photocopies.get((turn.team_id, link.edition, link.page))
+    shelf = @shelves.get((turn.hunt_id, link.edition))
+    (photocopy is some(it) and it.arrives <= turn.today)
+      or (shelf is some(saved) and saved.on(turn.today).has_reached(turn.team_id))
+  })
 }
 
 // Whether one move of the team's turns today's shelf into that one. So all that shelf.stet proves

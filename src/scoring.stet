@@ -1,4 +1,5 @@
 // How a chain is judged, and how teams are ranked. Fewer points are better.
+import server/store
 import ./calendar { Day }
 import ./catalog { Link }
 
@@ -9,7 +10,17 @@ const points_per_wrong_chain = 10
 const max_requests = 2_000
 
 pub data Finish { day: Day, at: Moment }
-pub data Score { requests: Size = 0, wrong_chains: Size = 0, finish: Finish? = none }
+
+// Only this module can write a score, so a finish comes from `judge` or not at all.
+pub type Score {
+  pub readonly requests: Size = 0,
+  pub readonly wrong_chains: Size = 0,
+  pub readonly finish: Finish? = none,
+}
+
+pub Score is store.Row
+
+pub fn Score.new() -> Score { Score {} }
 
 pub type Refusal = already_solved | no_requests_left
 
@@ -32,6 +43,11 @@ pub fn Score.judge(edit self, chain: [Link], answer: [Link], now: Finish) {
       == (chain.size == answer.size and every at in 0..chain.size {
         chain[at].edition == answer[at].edition and chain[at].page == answer[at].page
       })
+  }
+
+  claim if succeeds {
+    self == Score { ..old self, finish: now }
+      or self == Score { ..old self, wrong_chains: old @wrong_chains + 1 }
   }
 
   if @finish is not none { fail Refusal.already_solved }

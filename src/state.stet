@@ -33,7 +33,7 @@ pub fn Hunt.phase_at(self, now: Moment) -> Phase {
   if by_clock.is_before(@reached) { @reached } else { by_clock }
 }
 
-pub data Team { name: Name, branch: Branch, score: Score = Score {} }
+pub data Team { name: Name, branch: Branch, score: Score = Score() }
 
 pub data Photocopy { arrives: Int }
 

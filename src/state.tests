@@ -35,6 +35,11 @@ fn borrow(edit state: State, team_id: Str, edition: Int) {
   state.charge_request("march", team_id)
 }
 
+// Judges a team's chain against itself, as a faulty route might.
+fn declare_winner(edit state: State, team_id: Str, finish: Finish) {
+  _ = state.change_score("march", team_id, score => score.judge([], [], finish))
+}
+
 // Olga is the organizer. Ann plays for the Owls, Bo for the Moths, and Di for the Wrens, who won.
 fn small_game() -> State {
   var state = State {}
@@ -42,8 +47,8 @@ fn small_game() -> State {
   state.catalogs.insert("march", Frozen.of(invention.invent(1, 1)))
   state.teams.insert(("march", "owls"), team_named("Owls"))
   state.teams.insert(("march", "moths"), team_named("Moths"))
-  won = Score { finish: Finish { day: 4, at: Moment.epoch() } }
-  state.teams.insert(("march", "wrens"), Team { ..team_named("Wrens"), score: won })
+  state.teams.insert(("march", "wrens"), team_named("Wrens"))
+  declare_winner(edit state, "wrens", Finish { day: 4, at: Moment.epoch() })
   state.players.insert(("di", "march"), "wrens")
   state.players.insert(("ann", "march"), "owls")
   state.players.insert(("bo", "march"), "moths")
@@ -219,4 +224,50 @@ test "a team is charged once for each photocopy and place that it gets" {
 test "a team's result is final" {
   expect broken_by("di", state => state.teams.put(("march", "wrens"), team_named("Wrens")))
     == "a team's result is final"
+}
+
+// The Owls have had the book of the chain's first link, and photocopies of the rest. That of its
+// last arrives on the day that's given.
+fn game_near_its_end(last_arrives: Day) -> State {
+  var state = small_game()
+  chain = state.catalog("march").chain
+  state.shelves.put(("march", chain[0].edition), Shelf([:corrin]).after("owls", :request(:corrin)))
+  for at in 1..chain.size {
+    arrives = if at == chain.size - 1 { last_arrives } else { 3 }
+    state.photocopies.put(("owls", chain[at].edition, chain[at].page), Photocopy { arrives })
+  }
+
+  state
+}
+
+test "a team finishes today, with every page of the hunt's chain" {
+  rule = "a team finishes today, with every page of the hunt's chain"
+  (ready, finish) = (game_near_its_end(today), Finish { day: today, at: now })
+  expect broken_by("ann", state => declare_winner(edit state, "owls", finish), ready) is none
+  expect broken_by("bo", state => declare_winner(edit state, "moths", finish), ready) == rule
+
+  too_soon = game_near_its_end(today + 1)
+  expect broken_by("ann", state => declare_winner(edit state, "owls", finish), too_soon) == rule
+
+  for backdated in [Finish { ..finish, day: today - 1 }, Finish { ..finish, at: now - 1s }] {
+    expect broken_by("ann", state => declare_winner(edit state, "owls", backdated), ready) == rule
+  }
+
+  // A new team can't be given another's result.
+  expect rule == broken_by("olga", state => {
+    state.teams.insert(("march", "mice"), Team {
+      ..team_named("Mice"),
+      score: error.found(state.teams.get(("march", "wrens"))).score,
+    })
+  })
+}
+
+test "a wrong chain is never forgiven" {
+  var before = small_game()
+  _ = before.change_score("march", "owls", score => {
+    score.judge([], [Link { edition: 1, page: 10 }], Finish { day: today, at: now })
+  })
+
+  expect broken_by("ann", state => state.teams.put(("march", "owls"), team_named("Owls")), before)
+    == "a wrong chain is never forgiven"
 }
