@@ -13,7 +13,7 @@ pub type NewCatalog { catalog: Frozen<Catalog> }
 pub fn NewCatalog.draw(request: Request, scale: invention.Scale) -> NewCatalog {
   // Nobody chooses or sees the seed, since it would give them the answer.
   seed = (i128(Random.below(1 << 62)) << 62) + Random.below(1 << 62)
-  NewCatalog { catalog: request.compute(() => Frozen.of(invention.invent(seed, scale))) }
+  NewCatalog { catalog: request.compute(() => invention.invent(seed, scale)) }
 }
 
 pub fn State.add_hunt(edit self, id: Str, take hunt: Hunt, new: NewCatalog) {

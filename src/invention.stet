@@ -31,7 +31,7 @@ const chain_damage: List<Damage> = [
   :page_smudged,
 ]
 
-pub fn invent(seed: i128, works_per_era: Scale = full_size) -> Catalog {
+pub fn invent(seed: i128, works_per_era: Scale = full_size) -> Frozen<Catalog> {
   claim trail.is_solvable(result) and trail.references_are_exclusive(result)
 
   var rng = random.new(seed)
@@ -47,7 +47,7 @@ pub fn invent(seed: i128, works_per_era: Scale = full_size) -> Catalog {
   }
 
   (clue, chain) = pick(edit rng, trails)
-  catalog = Catalog { editions, clue, chain }
+  catalog = Frozen.of(Catalog { editions, clue, chain })
   if not trail.is_solvable(catalog) { panic("an invented hunt can't be solved") }
   if not trail.references_are_exclusive(catalog) { panic("two editions share a page reference") }
   catalog

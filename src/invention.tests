@@ -17,12 +17,13 @@ test "a seed repeats its catalog, and another seed doesn't" {
 }
 
 test "footnotes off the chain also lead on to older books, and to an end" (seed: i128) {
-  editions = invent(seed).editions
+  catalog = invent(seed)
+  editions = catalog.editions
   for id in 0..editions.size by 20 {
     for passage in editions[id].passages {
       footnote = passage.footnote else continue
       clue = Clue { topic: passage.topic, wording: passage.wording, footnote }
-      chain = trail.follow(editions, clue) else panic("a footnote leads nowhere")
+      chain = trail.follow(catalog, clue) else panic("a footnote leads nowhere")
       expect editions[chain[0].edition].imprint.year < editions[id].imprint.year
     }
   }

@@ -12,6 +12,9 @@ pub data Page is Json { page: Int, text: Text, crib: Text?, footnote: Text? }
 pub fn page(edition: Edition, number: Int) -> Page {
   require edition.has_page(number)
 
+  // The footnote that trail.stet follows is the one that a team reads.
+  claim result.footnote == edition.passage_on(number)?.footnote.map(it => it.printed())
+
   seed = i128(edition.work) * 10_000 + edition.imprint.year
   typeset(seed, edition.subject, edition.translation?.language, number, edition.passage_on(number))
 }

@@ -11,16 +11,16 @@ pub fn add_routes(edit router: http.Router<Text>) {
   router.read("GET /hunts/:hunt/editions/:edition", show)
 }
 
-type Phrase = Text where it.size <= 500
-type Limit = Int where 1 <= it <= 500
-data Wanted is http.Query { q: Phrase = "", from: Size = 0, limit: Limit = 50 }
-data Found is Json { editions: List<Record>, next: Int? }
+pub type Phrase = Text where it.size <= 500
+pub type Limit = Int where 1 <= it <= 500
+pub data Wanted is http.Query { q: Phrase = "", from: Size = 0, limit: Limit = 50 }
+pub data Found is Json { editions: List<Record>, next: Int? }
 
 fn search(_: SignedIn<Text>, request: Request, hunt: Str, wanted: Wanted) -> Found {
   database.read(request, state => find(state.listing(hunt), wanted))
 }
 
-fn find(listing: Listing, wanted: Wanted) -> Found {
+pub fn find(listing: Listing, wanted: Wanted) -> Found {
   phrase = punctuation_to_spaces(wanted.q).lower_ascii()
   words = phrase.words().list()
   var editions = List<Record>()

@@ -125,7 +125,7 @@ test "an ungarbled footnote finds the edition that it cites, and no other of tha
   seed: i128,
   picks: List<u16>,
 ) {
-  catalog = Frozen.of(invention.invent(seed))
+  catalog = invention.invent(seed)
   for pick in picks {
     id = Int(pick) % catalog.editions.size
     cited = catalog.editions[id]
@@ -156,7 +156,7 @@ test "punctuation gives the same reply as spaces in its place" (
     spaced.add("{word} ")
   }
 
-  listing = Listing(Frozen.of(invention.invent(seed)))
+  listing = Listing(invention.invent(seed))
   expect find(listing, Wanted { q: punctuated, from, limit })
     == find(listing, Wanted { q: spaced, from, limit })
 }

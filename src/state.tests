@@ -44,7 +44,7 @@ fn declare_winner(edit state: State, team_id: Str, finish: Finish) {
 fn small_game() -> State {
   var state = State {}
   state.hunts.insert("march", hunt_named("March"))
-  state.catalogs.insert("march", Frozen.of(invention.invent(1, 1)))
+  state.catalogs.insert("march", invention.invent(1, 1))
   state.teams.insert(("march", "owls"), team_named("Owls"))
   state.teams.insert(("march", "moths"), team_named("Moths"))
   state.teams.insert(("march", "wrens"), team_named("Wrens"))
@@ -95,7 +95,7 @@ test "a hunt never gets ahead of the clock" {
 }
 
 test "a catalog is saved with its hunt, and never changes" {
-  other = Frozen.of(invention.invent(2, 1))
+  other = invention.invent(2, 1)
   expect broken_by("olga", state => state.catalogs.put(each("march", "april"), other))
     == "a catalog is saved with its hunt, and never changes"
 }

@@ -2,12 +2,12 @@
 import ./invention
 
 // Spoils a catalog, given the third link of its chain and the place of that link's passage.
-fn spoiled(spoil: fn(edit Catalog, Link, Int)) -> Catalog {
-  var catalog = invention.invent(7)
+fn spoiled(spoil: fn(edit Catalog, Link, Int)) -> Frozen<Catalog> {
+  var catalog: Catalog = invention.invent(7)
   link = catalog.chain[2]
   at = catalog.editions[link.edition].passages.find_where(it => it.page == link.page)
   spoil(edit catalog, link, at else panic("a link has its passage"))
-  catalog
+  Frozen.of(catalog)
 }
 
 test "a hunt with a broken trail isn't solvable" {
@@ -31,6 +31,25 @@ test "a trail that goes round in a circle isn't solvable" {
 
 test "a footnote that leads to two books isn't solvable" {
   expect not is_solvable(spoiled((it, link, _) => it.editions.push(it.editions[link.edition])))
+}
+
+// The clue names the book correctly, so only the search stands in the way.
+fn with_first_title(title: Str) -> Frozen<Catalog> {
+  spoiled((it, _, _) => {
+    it.editions[it.chain[0].edition].title = title
+    it.clue.footnote.title = "{title}"
+  })
+}
+
+test "a hunt isn't solvable if the search would refuse a footnote" {
+  expect is_solvable(with_first_title("Fog ".repeat(100)))
+  expect not is_solvable(with_first_title("Fog ".repeat(125)))
+}
+
+test "a hunt isn't solvable if the search buries a book under others" {
+  expect not is_solvable(spoiled((it, _, _) => {
+    for edit edition in it.editions { edition.author.given_name = it.clue.footnote.printed() }
+  }))
 }
 
 test "a chain has to end at the oldest printing" {
