@@ -9,11 +9,12 @@ pub fn State.listing(self, hunt_id: Str) -> Listing { Listing(@catalog(hunt_id))
 
 // A catalog that's yet to be saved. The route that sets up its hunt can't look inside.
 pub type NewCatalog { catalog: Frozen<Catalog> }
+  claim trail.is_solvable(@catalog) and trail.references_are_exclusive(@catalog)
 
 pub fn NewCatalog.draw(request: Request, scale: invention.Scale) -> NewCatalog {
   // Nobody chooses or sees the seed, since it would give them the answer.
   seed = (i128(Random.below(1 << 62)) << 62) + Random.below(1 << 62)
-  NewCatalog { catalog: request.compute(() => invention.invent(seed, scale)) }
+  request.compute(() => NewCatalog { catalog: invention.invent(seed, scale) })
 }
 
 pub fn State.add_hunt(edit self, id: Str, take hunt: Hunt, new: NewCatalog) {

@@ -31,10 +31,26 @@ const chain_damage: List<Damage> = [
   :page_smudged,
 ]
 
+// No draw is known to fail its checks. This many in a row would mean that none can pass.
+const max_draws = 20
+
 pub fn invent(seed: i128, works_per_era: Scale = full_size) -> Frozen<Catalog> {
   claim trail.is_solvable(result) and trail.references_are_exclusive(result)
 
   var rng = random.new(seed)
+  first_playable(() => draw(edit rng, works_per_era))
+}
+
+fn first_playable(next_draw: fn() -> Catalog) -> Frozen<Catalog> {
+  for _ in 0..max_draws {
+    catalog = Frozen.of(next_draw())
+    if trail.is_solvable(catalog) and trail.references_are_exclusive(catalog) { return catalog }
+  }
+
+  panic("no invented hunt can be played")
+}
+
+fn draw(edit rng: Rng, works_per_era: Scale) -> Catalog {
   var editions = invent_editions(edit rng, works_per_era)
 
   // Every topic gets a trail of the same kind, so that the hunt's own doesn't stand out.
@@ -47,10 +63,7 @@ pub fn invent(seed: i128, works_per_era: Scale = full_size) -> Frozen<Catalog> {
   }
 
   (clue, chain) = pick(edit rng, trails)
-  catalog = Frozen.of(Catalog { editions, clue, chain })
-  if not trail.is_solvable(catalog) { panic("an invented hunt can't be solved") }
-  if not trail.references_are_exclusive(catalog) { panic("two editions share a page reference") }
-  catalog
+  Catalog { editions, clue, chain }
 }
 
 fn pick<T: Copy>(edit rng: Rng, items: [T]) -> T { items[rng.below(items.size)] }

@@ -46,3 +46,21 @@ test "a hunt of any scale has seven eras of works, and a link in each" (seed: i1
   expect editions.group_by(edition => edition.work).size == 7 * scale
   expect chain.map(link => editions[link.edition].work / scale) == [6, 5, 4, 3, 2, 1, 0]
 }
+
+// Otherwise a fault that spoiled most draws would go unnoticed, since they're drawn again.
+test "a seed's first draw can be played" (seed: i128, scale: Scale) {
+  var rng = random.new(seed)
+  expect Frozen.of(draw(edit rng, scale)) == invent(seed, scale)
+}
+
+test "a draw that fails a check is thrown away for the next" {
+  good: Catalog = invent(1, 1)
+  var unsolvable = copy good, shares_a_page = copy good
+  unsolvable.chain.truncate(6)
+  edit passages = shares_a_page.editions[0].passages
+  passages.push(passages[0])
+
+  var draws = List.filled(max_draws - 1, each(unsolvable, shares_a_page))
+  draws.insert(0, good)
+  expect first_playable(() => draws.pop() else panic("there are no more draws")) == Frozen.of(good)
+}

@@ -16,6 +16,7 @@ import ./listing { Listing }
 import ./printing { IndexEntry, Page }
 import ./scoring { Finish, Score }
 import ./shelf { Move, Shelf }
+import ./trail
 
 pub const organizer_role = 1
 

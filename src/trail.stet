@@ -2,7 +2,7 @@
 // catalog was made, reads only what's printed, and finds books by the players' own search.
 import ./branches { photocopy_days }
 import ./calendar { last_day }
-import ./catalog { Catalog, Clue, Link }
+import ./catalog { Catalog, Clue, Edition, Link, Passage }
 import ./footnotes { Footnote }
 import ./listing { Listing }
 import ./search { Phrase, Wanted }
@@ -17,11 +17,41 @@ pub fn is_solvable(catalog: Frozen<Catalog>) -> Bool {
     and catalog.chain.all(link => catalog.editions[link.edition].can_supply(link.page))
 }
 
+// Whether the edition is of another work, or has nothing on the pages of these passages.
+spec fn avoids(edition: Edition, work: Int, passages: [Passage]) -> Bool {
+  edition.work != work or every passage in passages {
+    every own in edition.passages { own.page != passage.page }
+  }
+}
+
+spec fn share_no_page(editions: [Edition]) -> Bool {
+  every later, edition in editions {
+    every earlier in 0..later { avoids(editions[earlier], edition.work, edition.passages) }
+  }
+}
+
+spec fn has_seen(seen: Set<(Int, Int)>, editions: [Edition]) -> Bool {
+  every edition in editions {
+    every passage in edition.passages { seen.has((edition.work, passage.page)) }
+  }
+}
+
 // Whether no two editions of a work have a passage on the same page.
 pub fn references_are_exclusive(catalog: Catalog) -> Bool {
+  claim if result { share_no_page(catalog.editions) }
+
+  editions = catalog.editions
   var seen = Set<(Int, Int)>()
-  for edition in catalog.editions {
-    for passage in edition.passages {
+  for id, edition in editions {
+    invariant has_seen(seen, editions[..id]) and share_no_page(editions[..id])
+
+    for at, passage in edition.passages {
+      invariant has_seen(seen, editions[..id])
+      invariant every done in edition.passages[..at] { seen.has((edition.work, done.page)) }
+      invariant every other in editions[..id] {
+        avoids(other, edition.work, edition.passages[..at])
+      }
+
       if seen.has((edition.work, passage.page)) { return false }
       seen.add((edition.work, passage.page))
     }
