@@ -47,7 +47,6 @@ pub fn references_are_exclusive(catalog: Catalog) -> Bool {
 
     for at, passage in edition.passages {
       invariant has_seen(seen, editions[..id])
-      invariant every done in edition.passages[..at] { seen.has((edition.work, done.page)) }
       invariant every other in editions[..id] {
         avoids(other, edition.work, edition.passages[..at])
       }
