@@ -30,6 +30,9 @@ pub data Hunt {
 
 // If the machine's clock is set back, a hunt waits where it was for the clock to catch up.
 pub fn Hunt.phase_at(self, now: Moment) -> Phase {
+  claim result == @reached or result == @schedule.phase_at(now)
+  claim not result.is_before(@reached) and not result.is_before(@schedule.phase_at(now))
+
   by_clock = @schedule.phase_at(now)
   if by_clock.is_before(@reached) { @reached } else { by_clock }
 }
