@@ -7,7 +7,8 @@
 2. A page reference holds only for the edition it cites. The same page of another edition doesn't
    have the passage, and isn't accepted in a chain.
 3. No team keeps a book from a waiting rival beyond one loan period, whether by holding on to it,
-   renewing it or asking for it again.
+   renewing it or asking for it again. Copies are neither lost nor doubled, and a free one goes to
+   the first team that's waiting.
 4. Nobody reads a page before a van has brought it to their team, or sees the answer before the
    hunt is over.
 5. Only the true chain solves a hunt, and a team's result is final.

@@ -82,28 +82,58 @@ The rest are under `/hunts/:hunt`.
 
 ## How sure it is
 
-**Proved**
-- In a book's line, no loan runs more than one loan period past the later of its sending and a waiting
-  rival's request. A team has one place and joins at the back, and nobody behind a waiting team
-  has a copy. Only a renewal extends a loan, and it's refused while anyone waits.
-- A page is printed only for a team whose photocopy has arrived or that has the book in hand, and
-  an index only for the second. Finding the caller's team, today's day and the book's line is only
-  tested.
-- Judging accepts a chain if and only if it has the hunt's own editions and pages, in order.
-- No route changes a catalog, a photocopy or a finished team's result, or turns back the day that a
-  hunt has saved. Only an organizer adds hunts, teams and players, and only a team's own players
-  change its score.
+The proofs take the server library and its store on trust, including who is signed in. They say
+what can't happen, so it's the tests that show that the routes accept a fair request.
 
-**Checked each time a hunt is invented**
-- Its chain can be followed from the clue, by photocopies alone, in half the month, and it ends at
-  the quotation's oldest printing. No two editions of a work have a passage on the same page.
+**Proved of a book's line** (src/shelf.stet)
+- No loan runs more than one loan period past the later of its sending and a waiting rival's
+  request. Only a renewal extends a loan, and it's refused while anyone waits.
+- A team has one place and joins at the back, and nobody behind a waiting team has a copy. A team
+  loses its place only by leaving, or once the book has reached it and its loan has run out.
+- Copies are neither lost nor doubled, and none is idle while a team waits. If the edition has a
+  copy and nobody makes a move, the first team that's waiting is sent one within a week.
+- A book takes three to five days to reach a team. Which copy is sent, and the exact number of
+  days, are only tested.
+
+**Proved of every route, and checked again at each save** (src/rules.stet)
+- A line changes only by one request, renewal or return of the caller's own team, today. Its first
+  state has the catalog's copies.
+- A team is charged once for each photocopy and each new place in line, and for nothing else. A
+  photocopy arrives two days after it's requested, and never changes. That it's of the page that
+  was asked for is only tested.
+- A team finishes only once every page of the hunt's own chain has reached it, and its finish has
+  that day and time. Its result is then final, and a wrong chain is never forgiven.
+- A catalog never changes, and the day that a hunt has saved never goes back or ahead of the clock.
+- Only an organizer adds hunts, teams and players, and only a team's own players change its score.
+
+**Proved of judging and reading** (src/desk.stet, src/secrecy.stet)
+- A finish comes only from judging at the desk, which accepts a chain if and only if it has the
+  hunt's own editions and pages, in order. That the route passes on the chain that was sent is only
+  tested.
+- A route can reach a stored catalog only through the desk, and none of the desk's replies or
+  refusals depends on more than this:
+  - the editions' records, for a search or anything else
+  - the clue, while the hunt runs
+  - a page whose photocopy has arrived, and the pages and index of a book that's in hand
+  - whether a whole chain is right, if the submission isn't refused
+  - all of it, once the hunt has been saved as over
+
+  This trusts each route to pass the real caller, time and stored data, and says nothing of how long
+  a reply takes. A function that's added to the desk needs a proof of its own.
+
+**Checked each time a hunt is invented** (src/trail.stet)
+- Its chain can be followed from the clue in half the month, by photocopies and the players' own
+  search for each footnote as it's printed. It ends at the quotation's oldest printing. No two
+  editions of a work have a passage on the same page.
+- It's proved that a new catalog has passed these checks, but not that a draw will. One that fails
+  is drawn again. After 20 failures the request gets a 500, and nothing is saved.
 
 **Only tested**
-- That the printed footnotes and the search are enough to win. A test player does it from the
-  replies' text.
+- That a seed's first draw passes those checks, and that every edition has a copy.
+- That the text of the replies is enough to win. A test player does it from that alone.
 - That a search treats punctuation as spaces, and that an ungarbled footnote's author, title and
   imprint find its edition.
-- That copies pass down the line on the right days, and none sits idle while a team waits.
-- That a team is charged once for each request, through crashes, retries and races.
-- The points and ranks, the need to have received a chain's pages, and that the clue, the solution
-  and a rival's requests stay hidden.
+- That a refused request costs nothing, and a team is charged once through crashes, retries and races.
+- That a team which finishes gives up its books.
+- The points and ranks, finding the caller's team, and that a rival's requests stay hidden.
+- That no sequence of requests gets a 500. That search uses catalogs of some 20 editions.
