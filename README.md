@@ -98,9 +98,9 @@ what can't happen, so it's the tests that show that the routes accept a fair req
 **Proved of every route, and checked again at each save** (src/rules.stet)
 - A line changes only by one request, renewal or return of the caller's own team, today. Its first
   state has the catalog's copies.
-- A team is charged once for each photocopy and each new place in line, and for nothing else. A
-  photocopy arrives two days after it's requested, and never changes. That it's of the page that
-  was asked for is only tested.
+- A team's count of requests goes up by one for each photocopy and each new place in line, and
+  changes in no other way. A photocopy arrives two days after it's requested, and never changes.
+  That it's of the page that was asked for is only tested.
 - A team finishes only once every page of the hunt's own chain has reached it, and its finish has
   that day and time. Its result is then final, and a wrong chain is never forgiven.
 - A catalog never changes, and the day that a hunt has saved never goes back or ahead of the clock.
