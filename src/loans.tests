@@ -1,13 +1,15 @@
 import tasks
 import server/scenarios { day, kill, move_clock, start }
-import ./scenes { Game, Side, with_hunt }
+import ./scenes { Game, Side, with_hunt, with_small_hunt }
 
 with scenarios
 
 // An edition that has only one copy, and the branch that it's at.
 fn rare_book(game: Game) -> (Int, Text) {
   all = game.olga.get("{game.path}/editions")
-  id = List.filled_by(50, id => id).first_where(id => all.int_at("editions.{id}.copies.size") == 1)
+  id = List
+      .filled_by(all.int_at("editions.size"), id => id)
+      .first_where(id => all.int_at("editions.{id}.copies.size") == 1)
     else panic("every edition has a second copy")
   (id, all.text_at("editions.{id}.copies.0"))
 }
@@ -78,7 +80,7 @@ test "a book that's returned early goes to the next team at once" {
 }
 
 test "when three teams ask for one copy at once, one is sent it and two wait" {
-  with_hunt(() => {
+  with_small_hunt(() => {
     game = Game.current()
     (book, _) = rare_book(game)
     teams = ["ann", "bo", "cy"].map(name => game.add_team(name))

@@ -1,6 +1,6 @@
 import tasks
 import server/scenarios { day, move_clock }
-import ./scenes { Game, Side, organizer, with_hunt, with_server }
+import ./scenes { Game, Side, organizer, with_hunt, with_server, with_small_hunt }
 
 with scenarios
 
@@ -53,7 +53,7 @@ test "the clue and the vans wait for the start, and stop at the end" {
 }
 
 test "when teammates ask for a page at once, the team is charged once" {
-  with_hunt(() => {
+  with_small_hunt(() => {
     ann = Game.current().add_team("ann")
     statuses = simulate(only: [], () => tasks.map_index(3, _ => ann.request_page(1, 10).status()))
     expect statuses.sorted() == [201, 409, 409] and ann.requests() == 1
