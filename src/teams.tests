@@ -1,5 +1,5 @@
 import server/scenarios { becomes_true, stored_rows }
-import ./scenes { Game, sign_up, with_hunt }
+import ./scenes { Game, Side, sign_up, with_hunt }
 
 with scenarios
 
@@ -37,5 +37,19 @@ test "someone who closes their account leaves their team" {
     expect game.add_team("ann").client.delete("/me").status() == 204
     expect game.olga.get("{game.path}/teams").json_at("teams.0.players") == "[]"
     expect becomes_true(20s, () => stored_rows("players").is_empty())
+  })
+}
+
+test "a trainee who joined under an email address can be put on a team, and taken off it" {
+  with_hunt(() => {
+    game = Game.current()
+    team = game.add_team("ann")
+    bo = Side { ..team, client: sign_up("bo@library.org") }
+    place = "{game.path}/teams/{team.id}/players/bo@library.org"
+    expect game.olga.put(place, "").status() == 204
+    expect bo.get("/team").json_at("players") == `["ann","bo@library.org"]`
+
+    expect game.olga.delete(place).status() == 204
+    expect bo.get("/team").text_at("error") == "no_team"
   })
 }
