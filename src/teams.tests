@@ -1,5 +1,5 @@
-import server/scenarios { becomes_true, stored_rows }
-import ./scenes { Game, Side, sign_up, with_hunt }
+import server/scenarios { anonymous, as_user, becomes_true, stored_rows }
+import ./scenes { Game, Side, sign_up, with_hunt, with_small_hunt }
 
 with scenarios
 
@@ -51,5 +51,38 @@ test "a trainee who joined under an email address can be put on a team, and take
 
     expect game.olga.delete(place).status() == 204
     expect bo.get("/team").text_at("error") == "no_team"
+  })
+}
+
+table Piece | text: Str {
+  letters   | "Bo"
+  accent    | "é"
+  space     | " "
+  dot       | "."
+  slash     | "/"
+  backslash | "\\"
+  percent   | "%2F"
+  marks     | "+'?#*"
+}
+
+type Pieces = List<Piece> where 1 <= it.size <= 4
+
+test "whatever name a trainee can join under, the organizer can pick them by it" (pieces: Pieces) {
+  with_small_hunt(() => {
+    game = Game.current()
+    team = game.add_team("ann")
+    start = pieces.map(piece => piece.text).join("")
+    for name in [start, "{start}@library.org"] {
+      login = json.object().put("name", name).put("password", "a long password").finish()
+      joined = anonymous().post("/join", login)
+      if joined.status() == 400 and joined.text_at("error") == "bad_name" { continue }
+
+      trainee = Side { ..team, client: as_user("trainee").with_login(joined) }
+      place = "{game.path}/teams/{team.id}/players/{name.percent_encode()}"
+      expect game.olga.put(place, "").status() == 204
+      expect trainee.get("/team").text_at("id") == team.id
+      expect game.olga.delete(place).status() == 204
+      expect trainee.get("/team").text_at("error") == "no_team"
+    }
   })
 }
