@@ -27,6 +27,7 @@
 - A hunt's days count from its start, so everything due on a day arrives at that time of day.
 - A hunt can't be changed or removed, or start in the past. It takes up to 200 teams, even once
   it's under way, and their names have to differ by more than case.
+- A member's name may be an email address. It isn't confirmed, and works like any other name.
 - A member plays for one team in a hunt. What they did stays the team's if they leave it.
 - A team can make 2,000 requests. Asking again for a page, or for a book that it has or is waiting
   for, is refused. Renewals are free, and canceling a loan refunds nothing.

@@ -2,7 +2,7 @@
 import error
 import json { Json }
 import server/http { Created, Reply, Request, Response, SignedIn, Staff }
-import server/members { Members }
+import server/members { Member, Members }
 import server/verbs { Verbs }
 import ./access
 import ./branches { Branch }
@@ -66,6 +66,10 @@ fn list(_: Staff<Text>, request: Request, hunt: Str) -> TeamList {
   })
 }
 
+// A name may look like an email address, which nothing here confirms. Like any name, it's just what
+// someone signed up as, so it's for the organizer to know whose it is.
+fn member_named(accounts: Members, name: Str) -> Member { error.found(accounts.any_by_name(name)) }
+
 fn add_player(
   organizer: Staff<Text>,
   request: Request,
@@ -75,7 +79,7 @@ fn add_player(
 ) -> Response {
   database.write(request, organizer, (state, tx) => {
     _ = error.found(state.teams.get((hunt, team)))
-    member = error.found(tx.members.by_name(name))
+    member = member_named(tx.members, name)
     if state.players.get((member.id, hunt)) is some(current) and current != team {
       fail error.conflict("They already play for another team.", code: "on_another_team")
     }
@@ -93,7 +97,7 @@ fn remove_player(
   name: Str,
 ) -> Response {
   database.write(request, organizer, (state, tx) => {
-    member = error.found(tx.members.by_name(name))
+    member = member_named(tx.members, name)
     if error.found(state.players.get((member.id, hunt))) != team { fail error.not_found() }
 
     state.players.remove((member.id, hunt))
