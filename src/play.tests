@@ -138,3 +138,28 @@ test "a chain through another edition is wrong, and finishing returns a team's b
     expect json.decode<List<Link>>(solution.json_at("chain")) == chain
   })
 }
+
+// Teams that each have the whole chain in hand, and have made the same number of requests.
+fn level_teams(game: Game, names: [Str]) -> (List<Side>, List<Link>) {
+  chain = trace_quotation(game.add_team("scout"), false)
+  teams = names.map(name => game.add_team(name))
+  for team in teams {
+    for link in chain {
+      expect team.request_page(link.edition, link.page).status() == 201
+    }
+  }
+
+  move_clock(day * 2)
+  (teams, chain)
+}
+
+test "the first to finish wins a tie, though the clock is then set back" {
+  with_hunt(() => {
+    (teams, chain) = level_teams(Game.current(), ["first", "second"])
+    move_clock(2h)
+    points = teams[0].submit(chain).int_at("points")
+    move_clock(-1h)
+    expect teams[1].submit(chain).int_at("points") == points
+    expect teams[0].get("/standings").text_at("standings.0.team") == "Team first"
+  })
+}
