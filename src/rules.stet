@@ -78,6 +78,16 @@ pub State is saved_state.Stored {
     )
     proved require kept_finishes_are_earned
 
+    first_wins_a_tie = teams.all_changes(before.teams, ((hunt_id, _), _, now) => {
+      score = now?.score else return true
+      points = score.points() else return true
+      before.scores(hunt_id).all(rival => rival.points() != points or rival.is_ahead_of(score))
+    })
+
+    kept_first_wins_a_tie =
+      tx.keeps_rule("a team finishes behind those that already have its points", first_wins_a_tie)
+    proved require kept_first_wins_a_tie
+
     penalties_stay = teams.all_changes(before.teams, (_, was, now) => {
       (now?.score.wrong_chains else 0) >= (was?.score.wrong_chains else 0)
     })

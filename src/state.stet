@@ -123,6 +123,10 @@ pub fn State.return_all_books(edit self, hunt_id: Str, team_id: Str, today: Day)
   }
 }
 
+fn State.scores(self, hunt_id: Str) -> List<Score> {
+  @teams.all().under(hunt_id).values().map(team => team.score)
+}
+
 // Changes a team's score and returns it. Fails with 409 if the change is refused.
 fn State.change_score(
   edit self,

@@ -262,6 +262,21 @@ test "a team finishes today, with every page of the hunt's chain" {
   })
 }
 
+test "a team finishes behind those that already have its points" {
+  // The Moths have finished today, as the Owls are about to. Neither has been charged for anything.
+  moths_finished = now + each(-1ms, 0ms, 1h)
+  var before = game_near_its_end(today)
+  declare_winner(edit before, "moths", Finish { day: today, at: moths_finished })
+
+  finish = Finish { day: today, at: now }
+  broken = broken_by("ann", state => declare_winner(edit state, "owls", finish), before)
+  if moths_finished < now {
+    expect broken is none
+  } else {
+    expect broken == "a team finishes behind those that already have its points"
+  }
+}
+
 test "a wrong chain is never forgiven" {
   var before = small_game()
   _ = before.change_score("march", "owls", score => {
