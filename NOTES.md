@@ -36,7 +36,8 @@
 - A verdict doesn't say which link is wrong. A chain with a page that hasn't reached the team is
   refused without a penalty.
 - A team that finishes gives up its loans and its places in line, and can request nothing more.
-- Of teams with equal points, the first to finish is ahead. Those that haven't finished have no rank.
+- Of teams with equal points, the first to finish is ahead, so no two share a rank. Those that
+  haven't finished have no rank.
 - The clue, requests and reading are open only while the hunt runs. Its catalog and standings are
   always open to members, and the standings show each team's count of requests and wrong chains.
 - A search of over 500 bytes is refused. It's measured as it was sent, so a curly quote counts as

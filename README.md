@@ -101,8 +101,10 @@ what can't happen, so it's the tests that show that the routes accept a fair req
 - A team's count of requests goes up by one for each photocopy and each new place in line, and
   changes in no other way. A photocopy arrives two days after it's requested, and never changes.
   That it's of the page that was asked for is only tested.
-- A team finishes only once every page of the hunt's own chain has reached it, and its finish has
-  that day and time. Its result is then final, and a wrong chain is never forgiven.
+- A team finishes only once every page of the hunt's own chain has reached it, and its finish counts
+  for that day. Its result is then final, and a wrong chain is never forgiven.
+- Of two teams with equal points, the first to finish is ahead, whatever the clock does. Adding up
+  the points, and turning that order into ranks, are only tested.
 - A catalog never changes, and the day that a hunt has saved never goes back or ahead of the clock.
 - Only an organizer adds hunts, teams and players, and only a team's own players change its score.
 

@@ -98,9 +98,8 @@ pub fn State.judge(edit self, player: Player, chain: [Link], now: Moment) -> Sco
   }
 
   answer = @catalog(player.hunt_id).chain
-  @change_score(player.hunt_id, player.team_id, score => {
-    score.judge(chain, answer, Finish { day: today, at: now })
-  })
+  finish = Finish { day: today, at: scoring.finish_time(@scores(player.hunt_id), now) }
+  @change_score(player.hunt_id, player.team_id, score => score.judge(chain, answer, finish))
 }
 
 // The whole catalog, once the organizer has published the solution.

@@ -158,8 +158,12 @@ test "the first to finish wins a tie, though the clock is then set back" {
     (teams, chain) = level_teams(Game.current(), ["first", "second"])
     move_clock(2h)
     points = teams[0].submit(chain).int_at("points")
-    move_clock(-1h)
+
+    // The store's clock stands still through a small step, and follows a large one.
+    move_clock(each(-10s, -1h))
     expect teams[1].submit(chain).int_at("points") == points
-    expect teams[0].get("/standings").text_at("standings.0.team") == "Team first"
+    standings = teams[0].get("/standings")
+    expect standings.text_at("standings.0.team") == "Team first"
+    expect standings.int_at("standings.1.rank") == 2
   })
 }

@@ -68,7 +68,8 @@ pub State is saved_state.Stored {
       finish = now?.score.finish else return true
       before.turn_of(tx.user_id, hunt_id, tx.now) is some(turn)
         and turn.team_id == team_id
-        and finish == Finish { day: turn.today, at: tx.now }
+        and finish.day == turn.today
+        and finish.at >= tx.now
         and before.has_whole_chain(turn)
     })
 
@@ -81,7 +82,10 @@ pub State is saved_state.Stored {
     first_wins_a_tie = teams.all_changes(before.teams, ((hunt_id, _), _, now) => {
       score = now?.score else return true
       points = score.points() else return true
-      before.scores(hunt_id).all(rival => rival.points() != points or rival.is_ahead_of(score))
+      before.teams.all().under(hunt_id).values().all(rival => {
+        rival.score.points() != points
+          or (rival.score.is_ahead_of(score) and not score.is_ahead_of(rival.score))
+      })
     })
 
     kept_first_wins_a_tie =

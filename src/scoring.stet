@@ -11,6 +11,22 @@ const max_requests = 2_000
 
 pub data Finish { day: Day, at: Moment }
 
+// The time that a team's finish is given, which settles ties. It's later than every rival's, even
+// if the clock has stood still or been set back.
+pub fn finish_time(rivals: [Score], now: Moment) -> Moment {
+  claim result >= now and every rival in rivals {
+    if rival.finish is some(it) { it.at < result }
+  }
+
+  var at = now
+  for rival in rivals {
+    // Adding 1ms would silently stop at the last Moment.
+    if rival.finish is some(finish) { at = max(at, Moment.from_ms(finish.at.ms() + 1)) }
+  }
+
+  at
+}
+
 // Only this module can write a score, so a finish comes from `judge` or not at all.
 pub type Score {
   pub readonly requests: Size = 0,
