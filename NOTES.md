@@ -42,5 +42,6 @@
   always open to members, and the standings show each team's count of requests and wrong chains.
 - A search of over 500 bytes is refused. It's measured as it was sent, so a curly quote counts as
   three.
-- If the machine's clock is set back, a hunt stays on the day of its latest change until the clock
-  catches up.
+- If the machine's clock is set back, a hunt goes back no further than the day of any team's latest
+  request, renewal, return or submission, and waits there for the clock to catch up. Once its
+  solution is published, it stays over.

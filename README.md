@@ -11,7 +11,8 @@ footnotes as the vans bring them.
     ORGANIZER_NAME=olga ORGANIZER_PASSWORD='a long password' tmp/main
 
 It listens on `HOST` and `PORT` (127.0.0.1:8080), and keeps its data in the folder `DATA` (data).
-The organizer's account is made at the first start. This sets up a rehearsal with ten-second days:
+The organizer's account is made at the first start. If it's closed or its password is lost, start
+again with a new `ORGANIZER_NAME`. This sets up a rehearsal with ten-second days:
 
     api() { curl -s "127.0.0.1:8080$2" -H "Authorization: Bearer $1" "${@:3}"; }
     field() { python3 -c "import json, sys; print(json.load(sys.stdin)['$1'])"; }
@@ -54,8 +55,9 @@ has to have reached your team, alone or in its book.
 
 ## Routes
 
-All but `/join`, `/login` and `/healthz` need a bearer token. A write that repeats an
-`Idempotency-Key` header gets its first reply again. An error is `{"error", "message"}`.
+All but `/join`, `/login` and `/healthz` need a bearer token. A write under `/hunts` that repeats an
+`Idempotency-Key` header within a day gets its first reply again, unless that was a refusal, when
+it's tried afresh. An error is `{"error", "message"}`.
 
 | Route | Who | What it's for |
 |-|-|-|
@@ -121,7 +123,8 @@ what can't happen, so it's the tests that show that the routes accept a fair req
   - all of it, once the hunt has been saved as over
 
   This trusts each route to pass the real caller, time and stored data, and says nothing of how long
-  a reply takes. A function that's added to the desk needs a proof of its own.
+  a reply takes. A function that's added to the desk needs a proof of its own. Nor is it proved that
+  the answer can't be worked out from the records, which come from the same random seed.
 
 **Checked each time a hunt is invented** (src/trail.stet)
 - Its chain can be followed from the clue in half the month, by photocopies and the players' own
@@ -137,5 +140,8 @@ what can't happen, so it's the tests that show that the routes accept a fair req
   imprint find its edition.
 - That a refused request costs nothing, and a team is charged once through crashes, retries and races.
 - That a team which finishes gives up its books.
-- The points and ranks, finding the caller's team, and that a rival's requests stay hidden.
+- The points and ranks, and finding the caller's team.
+- That the organizer can pick a trainee by any name that they could join under.
+- That a rival's requests stay hidden, apart from their count and what a team can tell by asking for
+  the same book.
 - That no sequence of requests gets a 500. That search uses catalogs of some 20 editions.
