@@ -1,5 +1,24 @@
 # Notes
 
+## Open questions
+
+- **Should an organizer be able to undo a wrong clock?** If the machine's clock jumps ahead and any
+  team makes a move, the hunt keeps that day. After a jump from day 1 to day 29, no van comes for
+  four weeks, and then it's too late to finish. Letting it go back would let teams act on pages
+  that they'd read early.
+- **Should what's too late be refused?** A photocopy that's requested on day 29 or 30 is charged for
+  and never arrives, and so is a late loan. A team can also be entered after day 16, though
+  following the chain takes 14 days.
+- **Should anyone check who is behind a name?** Anyone can join under any name, even a colleague's
+  email address, and an organizer who picks that name puts them on the team. Here the organizer has
+  to ask each trainee which name is theirs. Invitations would close the gap.
+- **Does the answer have to withstand code-breaking?** The public catalog and the secret chain are
+  drawn from one 64-bit seed, by a generator that isn't meant for secrets. No practical attack is
+  known. Drawing the chain from a seed of its own would keep the catalog from giving it away.
+- **Should the only organizer be able to close their account?** Here they can. Nobody can then set
+  up teams or publish a solution until the server is started with a new organizer's name, and
+  anyone can join under the old one, as a trainee.
+
 ## What must always hold
 
 1. Every hunt can be solved: its chain can be followed from the opening clue with the catalog and
