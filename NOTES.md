@@ -2,22 +2,10 @@
 
 ## Open questions
 
-- **Should an organizer be able to undo a wrong clock?** If the machine's clock jumps ahead and any
-  team makes a move, the hunt keeps that day. After a jump from day 1 to day 29, no van comes for
-  four weeks, and then it's too late to finish. Letting it go back would let teams act on pages
-  that they'd read early.
-- **Should what's too late be refused?** A photocopy that's requested on day 29 or 30 is charged for
-  and never arrives, and so is a late loan. A team can also be entered after day 16, though
-  following the chain takes 14 days.
-- **Should anyone check who is behind a name?** Anyone can join under any name, even a colleague's
-  email address, and an organizer who picks that name puts them on the team. Here the organizer has
-  to ask each trainee which name is theirs. Invitations would close the gap.
-- **Does the answer have to withstand code-breaking?** The public catalog and the secret chain are
-  drawn from one 64-bit seed, by a generator that isn't meant for secrets. No practical attack is
-  known. Drawing the chain from a seed of its own would keep the catalog from giving it away.
-- **Should the only organizer be able to close their account?** Here they can. Nobody can then set
-  up teams or publish a solution until the server is started with a new organizer's name, and
-  anyone can join under the old one, as a trainee.
+- **Should an organizer who has played in a hunt ever see its progress before the solution?** Here
+  they're refused only while they're on a team. They can take themselves off it, look and rejoin,
+  or play under a second name, and so learn whether a page that the team has requested is the next
+  link. So an organizer who plays is on trust.
 
 ## What must always hold
 
@@ -28,20 +16,24 @@
 3. No team keeps a book from a waiting rival beyond one loan period, whether by holding on to it,
    renewing it or asking for it again. Copies are neither lost nor doubled, and a free one goes to
    the first team that's waiting.
-4. Nobody reads a page before a van has brought it to their team, or sees the answer before the
+4. Nobody reads a page before a van has brought it to their team, or sees the solution before the
    hunt is over.
 5. Only the true chain solves a hunt, and a team's result is final.
 6. A team is charged once for each request that it made, and never for a refused one or a rival's.
 7. A search gives the same reply with its punctuation as with spaces in its place.
 8. The author, title and imprint of any ungarbled footnote, copied as printed, find the edition that
    it cites.
+9. A librarian's answer names only a link that's cited by the clue, or by a page of the hunt's chain
+   that has reached the team. Apart from their own team's answers, once those arrive, players learn
+   nothing new about the chain from enquiries, progress or standings before publication.
+10. A team pays once for each enquiry, and never for a refused one or a rival's.
 
 ## Other rules
 
 - The van's trip counts toward a loan period, which starts when the copy is sent.
 - The loan period is for each team, so behind several rivals a team can wait several periods. Single
   pages never wait for a loan, and every hunt can be finished with pages alone.
-- A day costs 3 points, a request 1, and a wrong chain 10.
+- A day costs 3 points, a request 1, an enquiry 8, and a wrong chain 10.
 - Organizers make the teams, and trainees can't.
 - A hunt's days count from its start, so everything due on a day arrives at that time of day.
 - A hunt can't be changed or removed, or start in the past. It takes up to 200 teams, even once
@@ -54,13 +46,28 @@
 - A renewal needs the book in hand, and runs for seven days from that day.
 - A verdict doesn't say which link is wrong. A chain with a page that hasn't reached the team is
   refused without a penalty.
-- A team that finishes gives up its loans and its places in line, and can request nothing more.
-- Of teams with equal points, the first to finish is ahead, so no two share a rank. Those that
-  haven't finished have no rank.
-- The clue, requests and reading are open only while the hunt runs. Its catalog and standings are
-  always open to members, and the standings show each team's count of requests and wrong chains.
+- An enquiry is answered at the start of the next day, so a team can make one a day, up to day 29.
+  It can't ask about the same chain twice. Enquiries don't count toward its 2,000 requests.
+- A team that finishes gives up its loans and its places in line, and can request nothing more. An
+  answer that it was waiting for still arrives, and is still paid for.
+- Of finishers with equal points, the first to finish is ahead, so no two share a rank.
+- A team that hasn't finished has no rank until the solution is published. Then, if it has a link,
+  it's ranked after the finishers, by more links and then fewer points spent, and may share a rank.
+- A team's links are counted from the first, without a gap, and only if they arrive by day 30.
+  Before the hunt starts, the progress shows every team as searching, with no links.
+- Where teams are listed by name, it's in the order of the names' bytes, so capitals come first.
+- The clue, requests, enquiries and reading are open only while the hunt runs. Outside it, an
+  enquiry gets `not_started` or `hunt_over` before any other 409. The catalog and standings are
+  always open to members, and the standings count each team's requests, wrong chains and enquiries.
 - A search of over 500 bytes is refused. It's measured as it was sent, so a curly quote counts as
   three.
 - If the machine's clock is set back, a hunt goes back no further than the day of any team's latest
-  request, renewal, return or submission, and waits there for the clock to catch up. Once its
-  solution is published, it stays over.
+  request, renewal, return, enquiry or submission, and waits there for the clock to catch up. Once
+  its solution is published, it stays over.
+- A clock's jump ahead isn't undone. If any team then makes a move, the hunt keeps that day.
+- A photocopy or a loan is accepted and charged for even if it's too late to arrive, and a team can
+  be entered even if it's too late to finish.
+- Anyone can join under any name. The organizer vouches for whose it is, by putting it on a team.
+- A hunt's catalog and its chain are drawn from one 64-bit seed, by a generator that isn't meant for
+  secrets.
+- An organizer may close their account, even if they're the only one.
