@@ -79,6 +79,17 @@ fn State.has_received(self, player: Player, link: Link, today: Day) -> Bool {
       and shelf.on(today).has_reached(player.team_id))
 }
 
+// Fails with 409 unless every one of these pages exists, and has reached the team.
+pub fn State.check_received(self, player: Player, chain: [Link], today: Day) {
+  listing = @listing(player.hunt_id)
+  if not chain.all(link => listing.has_page(link) and @has_received(player, link, today)) {
+    fail error.conflict(
+      "A chain can only cite pages that have reached your team.",
+      code: "not_received",
+    )
+  }
+}
+
 // Saves the verdict on a team's chain, and returns the team's score.
 pub fn State.judge(edit self, player: Player, chain: [Link], now: Moment) -> Score {
   claim if succeeds {
@@ -89,13 +100,7 @@ pub fn State.judge(edit self, player: Player, chain: [Link], now: Moment) -> Sco
   today = player.today(now)
 
   // This comes before any look at the answer, so a refusal costs nothing and tells nothing.
-  listing = @listing(player.hunt_id)
-  if not chain.all(link => listing.has_page(link) and @has_received(player, link, today)) {
-    fail error.conflict(
-      "A chain can only cite pages that have reached your team.",
-      code: "not_received",
-    )
-  }
+  @check_received(player, chain, today)
 
   answer = @catalog(player.hunt_id).chain
   finish = Finish { day: today, at: scoring.finish_time(@scores(player.hunt_id), now) }

@@ -10,6 +10,7 @@ import server/http
 import server/members
 import server/saved_state
 import ./accounts
+import ./enquiries
 import ./hunts
 import ./invention
 import ./loans
@@ -41,6 +42,7 @@ fn add_routes(edit router: http.Router<Text>) {
   photocopies.add_routes(edit router)
   loans.add_routes(edit router)
   reading.add_routes(edit router)
+  enquiries.add_routes(edit router)
   results.add_routes(edit router)
   router.health("/healthz", () => true)
 }

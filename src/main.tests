@@ -23,6 +23,7 @@ fn set_up_customer(name: Str) -> Customer {
   _ = team.get("/editions/1/index")
   _ = team.post("/loans/1/renewal", "")
   _ = team.read_page(1, 10)
+  _ = team.enquire([Link { edition: 1, page: 10 }])
   _ = team.submit([Link { edition: 1, page: 10 }])
 
   Customer {
@@ -63,7 +64,7 @@ test "an old session needs the password to delete the account" with scenarios {
 
 // Requests 0 and 1 are for pages, and request 2 is for a book.
 fn send_request(team: Side, number: Int) -> Reply {
-  keyed = Side { ..team, client: team.client.with_header("idempotency-key", "key-{number}") }
+  keyed = team.with_key("key-{number}")
   if number < 2 { keyed.request_page(1, 10 + number) } else { keyed.borrow(1) }
 }
 

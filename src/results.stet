@@ -41,6 +41,7 @@ data Standing is Json {
   solved_on_day: Int?,
   requests: Int,
   wrong_chains: Int,
+  enquiries: Int,
 }
 
 data Standings is Json { standings: List<Standing> }
@@ -58,6 +59,7 @@ fn show_standings(_: SignedIn<Text>, request: Request, hunt: Str) -> Standings {
         solved_on_day: score.finish?.day,
         requests: score.requests,
         wrong_chains: score.wrong_chains,
+        enquiries: score.enquiries,
       }
     })
 

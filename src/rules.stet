@@ -7,7 +7,7 @@ pub State is saved_state.Stored {
 
   fn rules(before: State, after: State, edit tx: Tx) {
     // A new table won't compile until it's listed here. Give it a rule, or write `name: _`.
-    State { hunts, catalogs, teams, players, photocopies, shelves } = after
+    State { hunts, catalogs, teams, players, photocopies, shelves, enquiries } = after
     is_organizer = tx.role >= organizer_role
 
     hunts_go_forward = hunts.all_changes(before.hunts, (_, was, now) => match (was, now) {
@@ -139,6 +139,26 @@ pub State is saved_state.Stored {
       charges_add_up(before, after),
     )
     proved require kept_charges_add_up
+
+    enquiries_are_fixed = enquiries.all_old_rows(before.enquiries, _ => false)
+    kept_enquiries_are_fixed =
+      tx.keeps_rule("an enquiry is never changed or taken back", enquiries_are_fixed)
+    proved require kept_enquiries_are_fixed
+
+    kept_enquiries_are_earned = tx.keeps_rule(
+      "a new enquiry is the caller's team's, is paid for in time, and cites pages that it has",
+      enquiries_are_earned(before, after, tx),
+    )
+    proved require kept_enquiries_are_earned
+
+    enquiries_add_up = teams.all_changes(before.teams, ((_, team_id), was, now) => {
+      charged = (now?.score.enquiries else 0) - (was?.score.enquiries else 0)
+      charged == enquiries.count_under(team_id) - before.enquiries.count_under(team_id)
+    })
+
+    kept_enquiries_add_up =
+      tx.keeps_rule("a team is charged once for each of its enquiries", enquiries_add_up)
+    proved require kept_enquiries_add_up
   }
 }
 
@@ -154,10 +174,14 @@ fn State.turn_of(self, member_id: Str, hunt_id: Str, now: Moment) -> Turn? {
   Turn { hunt_id, team_id, branch: team.branch, today }
 }
 
-// Whether each page of the hunt's own chain has reached the team, alone or in its book.
 fn State.has_whole_chain(self, turn: Turn) -> Bool {
   catalog = @catalogs.get(turn.hunt_id) else return false
-  catalog.chain.all(link => {
+  @has_pages(turn, catalog.chain)
+}
+
+// Whether each of these pages has reached the team, alone or in its book.
+fn State.has_pages(self, turn: Turn, chain: [Link]) -> Bool {
+  chain.all(link => {
     photocopy = @photocopies.get((turn.team_id, link.edition, link.page))
     shelf = @shelves.get((turn.hunt_id, link.edition))
     (photocopy is some(it) and it.arrives <= turn.today)
@@ -186,6 +210,22 @@ fn photocopies_are_paid_for(before: State, after: State, tx: Tx) -> Bool {
         and before.turn_of(tx.user_id, hunt_id, tx.now) is some(turn)
         and turn.team_id == team_id
         and photocopy?.arrives == turn.today + 2
+      not is_payer
+    })
+  })
+}
+
+// An enquiry's key doesn't name its hunt either. One made on the last day would get no answer.
+fn enquiries_are_earned(before: State, after: State, tx: Tx) -> Bool {
+  after.enquiries.all_changes(before.enquiries, ((team_id, day), _, now) => {
+    enquiry = now else return false
+    not after.teams.all_changes(before.teams, ((hunt_id, charged_id), _, _) => {
+      is_payer = charged_id == team_id
+        and before.turn_of(tx.user_id, hunt_id, tx.now) is some(turn)
+        and turn.team_id == team_id
+        and day == turn.today
+        and day < 30
+        and before.has_pages(turn, enquiry.chain)
       not is_payer
     })
   })

@@ -1,6 +1,6 @@
 // What the scenario tests share. They run the real server on a simulated network, disk and clock.
 import json
-import server/scenarios { Reply, TestClient, anonymous, as_user }
+import server/scenarios { Reply, TestClient, anonymous, as_user, stored_rows }
 import ./catalog { Link }
 import ./main
 import ./small_server
@@ -44,6 +44,19 @@ pub fn Game.current() -> Game {
   Game { olga, path: "/hunts/{hunts.text_at("hunts.{hunts.int_at("hunts.size") - 1}.id")}" }
 }
 
+// The chain of the server's only hunt. It's read off the disk, so a scene can use it on day 1.
+pub fn secret_chain() -> List<Link> {
+  [catalog] = stored_rows("catalogs") else panic("there isn't just one hunt")
+  json.parse(catalog.value).at("chain").decode<List<Link>>()
+}
+
+// A page of an edition that's off the chain.
+pub fn stray_page(chain: [Link], page: Int = 10) -> Link {
+  var edition = 0
+  while chain.any(link => link.edition == edition) { edition += 1 }
+  Link { edition, page }
+}
+
 pub fn Game.add_team(self, name: Str, branch: Str = "alderwick") -> Side {
   client = sign_up(name)
   team = json.object().put("name", "Team {name}").put("branch", branch).finish()
@@ -56,10 +69,25 @@ pub fn Side.get(self, path: Str) -> Reply { @client.get("{@hunt_path}{path}") }
 
 pub fn Side.post(self, path: Str, body: Str) -> Reply { @client.post("{@hunt_path}{path}", body) }
 
+pub fn Side.with_key(self, key: Str) -> Side {
+  Side { ..self, client: @client.with_header("idempotency-key", key) }
+}
+
 pub fn Side.requests(self) -> Int { @get("/team").int_at("requests") }
 
 pub fn Side.request_page(self, edition: Int, page: Int) -> Reply {
   @post("/photocopies", json.object().put("edition", edition).put("page", page).finish())
+}
+
+pub fn Side.request_pages(self, links: [Link]) {
+  for link in links {
+    expect @request_page(link.edition, link.page).status() == 201
+  }
+}
+
+// Makes that many requests for pages that lead nowhere.
+pub fn Side.waste_requests(self, count: Size, chain: [Link]) {
+  @request_pages(List.filled_by(count, at => stray_page(chain, at + 1)))
 }
 
 pub fn Side.read_page(self, edition: Int, page: Int) -> Reply {
@@ -77,3 +105,9 @@ pub fn Side.give_back(self, edition: Int) -> Reply {
 pub fn Side.submit(self, chain: [Link]) -> Reply {
   @post("/submissions", "\{\"chain\":{json.encode(chain)}}")
 }
+
+pub fn Side.enquire(self, chain: [Link]) -> Reply {
+  @post("/enquiries", "\{\"chain\":{json.encode(chain)}}")
+}
+
+pub fn Side.enquiries(self) -> Int { @get("/team").int_at("enquiries") }

@@ -4,6 +4,7 @@ import ./calendar { Day }
 import ./catalog { Link }
 
 const points_per_day = 3
+const points_per_enquiry = 8
 const points_per_wrong_chain = 10
 
 // This only bounds what a team can store. A hunt takes about thirty.
@@ -32,6 +33,7 @@ pub type Score {
   pub readonly requests: Size = 0,
   pub readonly wrong_chains: Size = 0,
   pub readonly finish: Finish? = none,
+  pub readonly enquiries: Size = 0,
 }
 
 pub Score is store.Row
@@ -48,6 +50,15 @@ pub fn Score.count_request(edit self) {
   if @finish is not none { fail Refusal.already_solved }
   if @requests >= max_requests { fail Refusal.no_requests_left }
   @requests += 1
+}
+
+pub fn Score.count_enquiry(edit self) {
+  claim succeeds == (old @finish is none)
+  claim self
+    == if succeeds { Score { ..old self, enquiries: old @enquiries + 1 } } else { old self }
+
+  if @finish is not none { fail Refusal.already_solved }
+  @enquiries += 1
 }
 
 // Finishes the hunt if the chain is right. Each link has to name the very edition that was cited.
@@ -70,10 +81,14 @@ pub fn Score.judge(edit self, chain: [Link], answer: [Link], now: Finish) {
   if chain == answer { @finish = now } else { @wrong_chains += 1 }
 }
 
+fn Score.points_spent(self) -> Int {
+  @requests + @wrong_chains * points_per_wrong_chain + @enquiries * points_per_enquiry
+}
+
 // A team has none until it has solved the hunt.
 pub fn Score.points(self) -> Int? {
   finish = try @finish
-  finish.day * points_per_day + @requests + @wrong_chains * points_per_wrong_chain
+  finish.day * points_per_day + @points_spent()
 }
 
 // Of two teams with equal points, the one that finished first is ahead.

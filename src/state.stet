@@ -41,6 +41,9 @@ pub data Team { name: Name, branch: Branch, score: Score = Score() }
 
 pub data Photocopy { arrives: Int }
 
+// The work that a team showed to a librarian.
+pub data Enquiry { chain: List<Link> }
+
 pub data TeamIndexes { name: store.Index<(Text, Text)> }
 
 pub TeamIndexes is store.Indexes<(Text, Text), Team> {
@@ -67,6 +70,8 @@ pub type State {
   pub photocopies: store.Table<(Text, Int, Int), Photocopy> = store.Table(),
   // By hunt and edition, once a team has asked for it. Read them with `shelf` or `shelves_with`.
   pub shelves: store.Table<(Text, Int), Shelf> = store.Table(),
+  // By team and the day that it asked. The answer arrives the day after, so there's one a day.
+  pub enquiries: store.Table<(Text, Int), Enquiry> = store.Table(),
 }
 
 pub State is store.Tables
@@ -147,6 +152,10 @@ table error_for(refusal: scoring.Refusal) -> error.Error {
 
 pub fn State.charge_request(edit self, hunt_id: Str, team_id: Str) {
   _ = @change_score(hunt_id, team_id, score => score.count_request())
+}
+
+pub fn State.charge_enquiry(edit self, hunt_id: Str, team_id: Str) {
+  _ = @change_score(hunt_id, team_id, score => score.count_enquiry())
 }
 
 // Takes someone who closed their account off their teams. What they did there stays the team's.

@@ -286,3 +286,53 @@ test "a wrong chain is never forgiven" {
   expect broken_by("ann", state => state.teams.put(("march", "owls"), team_named("Owls")), before)
     == "a wrong chain is never forgiven"
 }
+
+// Saves an enquiry, and charges nobody.
+fn add_enquiry(edit state: State, team_id: Str, chain: [Link] = [], day: Int = today) {
+  state.enquiries.put((team_id, day), Enquiry { chain })
+}
+
+fn enquire(edit state: State, team_id: Str, chain: [Link] = [], day: Int = today) {
+  add_enquiry(edit state, team_id, chain, day)
+  state.charge_enquiry("march", team_id)
+}
+
+test "an enquiry is never changed or taken back" {
+  rule = "an enquiry is never changed or taken back"
+  var before = small_game()
+  enquire(edit before, "owls")
+  other_work = [Link { edition: 1, page: 10 }]
+  expect broken_by("ann", state => add_enquiry(edit state, "owls", other_work), before) == rule
+  expect broken_by("ann", state => state.enquiries.remove(("owls", today)), before) == rule
+}
+
+test "a new enquiry is the caller's team's, is paid for in time, and cites pages that it has" {
+  rule = "a new enquiry is the caller's team's, is paid for in time, and cites pages that it has"
+  owls_page = [Link { edition: 1, page: 10 }]
+  expect broken_by("ann", state => enquire(edit state, "owls", owls_page)) is none
+  expect broken_by("bo", state => enquire(edit state, "moths", owls_page)) == rule
+  expect broken_by("ann", state => add_enquiry(edit state, "owls")) == rule
+  expect broken_by("ann", state => enquire(edit state, "owls", day: today + each(-1, 1))) == rule
+  expect rule == broken_by("ann", state => {
+    add_enquiry(edit state, "moths")
+    state.charge_enquiry("march", "owls")
+  })
+
+  var on_last_day = small_game()
+  on_last_day.hunts.put("march", hunt_at(:running(30)))
+  expect broken_by("ann", state => enquire(edit state, "owls", day: 30), on_last_day) == rule
+}
+
+test "a team is charged once for each of its enquiries" {
+  rule = "a team is charged once for each of its enquiries"
+  expect broken_by("ann", state => state.charge_enquiry("march", "owls")) == rule
+  expect rule == broken_by("ann", state => {
+    enquire(edit state, "owls")
+    state.charge_enquiry("march", "owls")
+  })
+
+  var before = small_game()
+  enquire(edit before, "owls")
+  expect broken_by("ann", state => state.teams.put(("march", "owls"), team_named("Owls")), before)
+    == rule
+}

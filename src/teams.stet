@@ -18,7 +18,14 @@ pub fn add_routes(edit router: http.Router<Text>) {
   router.read("GET /hunts/:hunt/team", show_own)
 }
 
-data TeamView is Json { id: Text, name: Text, branch: Branch, players: List<Text>, requests: Int }
+data TeamView is Json {
+  id: Text,
+  name: Text,
+  branch: Branch,
+  players: List<Text>,
+  requests: Int,
+  enquiries: Int,
+}
 
 fn view(state: State, accounts: Members, id: Str, team: Team) -> TeamView {
   // Someone who has just closed their account keeps their row until it's cleaned up.
@@ -32,6 +39,7 @@ fn view(state: State, accounts: Members, id: Str, team: Team) -> TeamView {
     branch: team.branch,
     players: players.sorted(),
     requests: team.score.requests,
+    enquiries: team.score.enquiries,
   }
 }
 

@@ -1,0 +1,142 @@
+import tasks
+import server/scenarios { day, move_clock }
+import ./scenes { Game, Side, organizer, secret_chain, stray_page, with_server, with_small_hunt }
+
+with scenarios
+
+test "an enquiry is counted apart from requests, and only for the team that made it" {
+  with_small_hunt(() => {
+    game = Game.current()
+    (owls, rivals) = (game.add_team("owls"), game.add_team("rivals"))
+    reply = owls.enquire([])
+    expect reply.status() == 201
+    arrives = game.olga.get(game.path).text_at("starts").replace("03-01", "03-02")
+    expect reply.body == "\{\"chain\":[],\"status\":\"pending\",\"arrives\":\"{arrives}\"}"
+
+    expect owls.enquire([]).text_at("error") == "already_requested"
+    move_clock(day)
+    expect owls.enquire([]).text_at("error") == "already_requested"
+
+    expect owls.enquiries() == 1 and owls.requests() == 0 and rivals.enquiries() == 0
+    expect game.olga.get("{game.path}/teams").int_at("teams.0.enquiries") == 1
+    expect rivals.get("/standings").json_at("standings.0")
+      == `{"team":"Team owls","requests":0,"wrong_chains":0,"enquiries":1}`
+    expect rivals.enquire([]).status() == 201
+  })
+}
+
+test "an enquiry has up to 100 links, each to a page that has reached the team" {
+  with_small_hunt(() => {
+    ann = Game.current().add_team("ann")
+    (photocopied, borrowed) = (Link { edition: 1, page: 10 }, Link { edition: 2, page: 10 })
+    _ = (ann.request_page(1, 10), ann.borrow(2))
+    move_clock(day * 2 - 1m)
+    refusal = ann.enquire([photocopied])
+    expect refusal.status() == 409 and refusal.text_at("error") == "not_received"
+
+    // The book has come and gone.
+    move_clock(day * 6)
+    for (edition, page) in [(1, 11), (2, 0), (2, 9_999), (-1, 10), (Int.max_value(), 10)] {
+      expect ann.enquire([photocopied, Link { edition, page }]).body == refusal.body
+    }
+
+    expect ann.post("/enquiries", `{}`).status() == 400
+    expect ann.enquire(List.filled(101, borrowed)).status() == 400 and ann.enquiries() == 0
+    expect ann.enquire([photocopied] + List.filled(99, borrowed)).status() == 201
+  })
+}
+
+test "the first refusal that applies is the one that's given, and each is free" {
+  with_small_hunt(() => {
+    game = Game.current()
+    (ann, bo, chain) = (game.add_team("ann"), game.add_team("bo"), secret_chain())
+    lacking: List<Link> = [stray_page(chain)]
+    for team in [ann, bo] { team.request_pages(chain) }
+
+    move_clock(day * 28)
+    expect ann.enquire([]).status() == 201
+    expect ann.enquire(chain).text_at("error") == "enquiry_pending"
+    expect ann.enquire([]).text_at("error") == "already_requested"
+    expect ann.enquire(lacking).text_at("error") == "not_received"
+    expect bo.enquire([]).status() == 201 and bo.submit(chain).json_at("correct") == "true"
+    for work in [chain, [], lacking] {
+      expect bo.enquire(work).text_at("error") == "already_solved"
+    }
+
+    move_clock(day)
+    for work in [chain, [], lacking] {
+      expect ann.enquire(work).text_at("error") == "too_late"
+      expect bo.enquire(work).text_at("error") == "already_solved"
+    }
+
+    expect ann.enquiries() == 1 and bo.enquiries() == 1
+  })
+}
+
+test "the librarian is there only while the hunt runs, and only for players" {
+  with_server(() => {
+    _ = organizer()
+      .post("/hunts", `{"name":"Soon","starts":"2027-03-01T10:00:00Z","day_seconds":60}`)
+    game = Game.current()
+    (ann, olga) = (game.add_team("ann"), Side { id: "", client: game.olga, hunt_path: game.path })
+    expect ann.enquire([]).text_at("error") == "not_started"
+
+    move_clock(1h)
+    expect olga.enquire([]).text_at("error") == "no_team"
+
+    move_clock(30m)
+    expect ann.enquire([]).text_at("error") == "hunt_over"
+    expect ann.get("/solution").text_at("error") == "not_published"
+  })
+}
+
+test "an enquiry costs 8 points, though the team finishes before its answer comes" {
+  with_small_hunt(() => {
+    (wrens, chain) = (Game.current().add_team("wrens"), secret_chain())
+    wrens.request_pages(chain)
+    wrens.waste_requests(18, chain)
+
+    move_clock(day * 15)
+    expect wrens.submit(chain[..1]).json_at("correct") == "false"
+    expect wrens.enquire(chain).status() == 201
+    expect wrens.submit(chain).int_at("points") == 48 + 25 + 10 + 8
+    expect wrens.enquire([]).text_at("error") == "already_solved"
+    for _ in 0..2 {
+      expect wrens.get("/standings").int_at("standings.0.points") == 91
+      move_clock(day)
+    }
+  })
+}
+
+test "setting the clock back doesn't get a team a second enquiry in a day" {
+  with_small_hunt(() => {
+    ann = Game.current().add_team("ann")
+    _ = ann.request_page(1, 10)
+    move_clock(day * 4)
+    expect ann.enquire([]).status() == 201
+
+    move_clock(day * -1)
+    expect ann.enquire([Link { edition: 1, page: 10 }]).text_at("error") == "enquiry_pending"
+  })
+}
+
+test "when teammates send different enquiries at once, one is accepted and paid for" {
+  with_small_hunt(() => {
+    game = Game.current()
+    ann = game.add_team("ann")
+    teammates = [ann, Side { ..ann, client: scenes.sign_up("bo") }]
+    _ = game.olga.put("{game.path}/teams/{ann.id}/players/bo", "")
+    _ = ann.request_page(1, 10)
+    move_clock(day * 2)
+
+    ask = teammates.map(it => it.with_key("first"))
+    work: List<List<Link>> = [[], [Link { edition: 1, page: 10 }]]
+    replies = simulate(only: [], () => tasks.map_index(2, at => ask[at].enquire(work[at])))
+    first = replies.find_where(it => it.status() == 201) else panic("neither was accepted")
+    expect replies[1 - first].text_at("error") == "enquiry_pending"
+
+    repeat = ask[first].enquire(work[first])
+    expect repeat.status() == 201 and repeat.body == replies[first].body
+    expect ann.enquiries() == 1
+  })
+}
