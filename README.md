@@ -51,7 +51,26 @@ has to have reached your team, alone or in its book.
   in the order that they asked. A copy goes back by itself seven days after it was sent, unless you
   renew it, which you can't while a rival waits.
 - **The fewest points win.** It's 3 for each day up to the one you finish on, 1 for each photocopy
-  or loan requested, and 10 for each wrong chain.
+  or loan requested, 8 for each enquiry, and 10 for each wrong chain.
+
+### If you're stuck
+
+Ask a librarian. Send your chain so far, even an empty one, as an enquiry of up to 100 links. It's
+`pending` until it `arrives` at the start of the next day. Your list of enquiries then shows it as
+`answered`, with:
+
+- `right`: how many of its links, from the first, match the hunt's chain before any differs.
+- `next`: the hunt's link after those, as `{edition, page, citation}`, with the citation ungarbled.
+  It's absent if there's no further link.
+
+You still have to get that page, and to submit the chain. An enquiry costs its 8 points even if you
+finish before the answer comes. A refusal is free, and is a 409 with the first of these that applies:
+
+1. `already_solved`: your team has finished.
+2. `too_late`: it's day 30.
+3. `not_received`: one of the pages hasn't reached your team, or doesn't exist.
+4. `already_requested`: your team has asked about that very chain before.
+5. `enquiry_pending`: your last answer hasn't arrived.
 
 ## Routes
 
@@ -78,6 +97,7 @@ The rest are under `/hunts/:hunt`.
 | `POST /loans`, `GET /loans` | player | `{edition}` |
 | `POST /loans/:edition/renewal`, `DELETE /loans/:edition` | player | Renewing, and returning or canceling |
 | `GET /editions/:edition/pages/:page`, `GET /editions/:edition/index` | player | Reading |
+| `POST /enquiries`, `GET /enquiries` | player | `{chain}` so far, and the librarian's answers, oldest first |
 | `POST /submissions` | player | `{chain: [{edition, page}, …]}` |
 | `GET /standings` | member | Ranks and points |
 | `POST /solution`, then `GET /solution` | organizer, then member | Publishing the answer once the hunt is over |

@@ -107,6 +107,13 @@ pub fn State.judge(edit self, player: Player, chain: [Link], now: Moment) -> Sco
   @change_score(player.hunt_id, player.team_id, score => score.judge(chain, answer, finish))
 }
 
+// The answer to the enquiry that the team made on that day. It's none until it has arrived.
+pub fn State.read_answer(self, player: Player, asked_on: Int, now: Moment) -> Answer? {
+  if player.today(now) <= asked_on { return none }
+  enquiry = try @enquiries.get((player.team_id, asked_on))
+  librarian.answer(@catalog(player.hunt_id), enquiry.chain)
+}
+
 // The whole catalog, once the organizer has published the solution.
 pub fn State.published_catalog(self, hunt_id: Str) -> Frozen<Catalog> {
   if error.found(@hunts.get(hunt_id)).reached is not :over {

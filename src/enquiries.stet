@@ -6,20 +6,31 @@ import server/verbs { Verbs }
 import ./access { Player }
 import ./calendar { last_day }
 import ./catalog { Link }
+import ./librarian { Answer, NextLink }
 import ./state { database, Enquiry }
 
 pub fn add_routes(edit router: http.Router<Text>) {
   router.write("POST /hunts/:hunt/enquiries", create)
+  router.read("GET /hunts/:hunt/enquiries", list)
 }
 
-type Status = pending
-data EnquiryView is Json { chain: List<Link>, status: Status, arrives: Moment }
+type Status = pending | answered
 
-fn view(player: Player, asked_on: Int, enquiry: Enquiry) -> EnquiryView {
+data EnquiryView is Json {
+  chain: List<Link>,
+  status: Status,
+  arrives: Moment,
+  right: Int?,
+  next: NextLink?,
+}
+
+fn view(player: Player, asked_on: Int, enquiry: Enquiry, answer: Answer?) -> EnquiryView {
   EnquiryView {
     chain: enquiry.chain,
-    status: :pending,
+    status: if answer is none { :pending } else { :answered },
     arrives: player.hunt.schedule.start_of(asked_on + 1),
+    right: answer?.right,
+    next: answer?.next,
   }
 }
 
@@ -52,6 +63,23 @@ fn create(caller: SignedIn<Text>, request: Request, hunt: Str, new: NewEnquiry) 
     }
 
     state.enquiries.insert(key, enquiry)
-    Created(view(player, today, enquiry)).respond()
+    Created(view(player, today, enquiry, answer: none)).respond()
+  })
+}
+
+data EnquiryList is Json { enquiries: List<EnquiryView> }
+
+fn list(caller: SignedIn<Text>, request: Request, hunt: Str) -> EnquiryList {
+  now = Clock.now()
+  database.read(request, state => {
+    player = access.reader(state, caller, hunt)
+    _ = player.today(now)  // Even an empty list is open only while the hunt runs.
+    var enquiries = List<EnquiryView>()
+    for row in state.enquiries.all().under(player.team_id) {
+      (_, asked_on) = row.key()
+      enquiries.push(view(player, asked_on, row.value(), state.read_answer(player, asked_on, now)))
+    }
+
+    EnquiryList { enquiries }
   })
 }

@@ -1,8 +1,18 @@
+import json { Json }
 import tasks
-import server/scenarios { day, move_clock }
+import server/scenarios { day, kill, move_clock, start }
 import ./scenes { Game, Side, organizer, secret_chain, stray_page, with_server, with_small_hunt }
 
 with scenarios
+
+data Listed is Json { status: Text, right: Int?, next: Link? }
+
+// The `right` and `next` of each answer that the team has, oldest first.
+fn answers(team: Side) -> List<(Int, Link?)> {
+  listed = json.decode<List<Listed>>(team.get("/enquiries").json_at("enquiries"))
+  expect listed.all(it => (it.status == "answered") == (it.right is not none))
+  listed.filter_map(it => (try it.right, it.next))
+}
 
 test "an enquiry is counted apart from requests, and only for the team that made it" {
   with_small_hunt(() => {
@@ -80,12 +90,15 @@ test "the librarian is there only while the hunt runs, and only for players" {
     game = Game.current()
     (ann, olga) = (game.add_team("ann"), Side { id: "", client: game.olga, hunt_path: game.path })
     expect ann.enquire([]).text_at("error") == "not_started"
+    expect ann.get("/enquiries").text_at("error") == "not_started"
 
     move_clock(1h)
     expect olga.enquire([]).text_at("error") == "no_team"
+    expect olga.get("/enquiries").text_at("error") == "no_team"
 
     move_clock(30m)
     expect ann.enquire([]).text_at("error") == "hunt_over"
+    expect ann.get("/enquiries").text_at("error") == "hunt_over"
     expect ann.get("/solution").text_at("error") == "not_published"
   })
 }
@@ -105,6 +118,8 @@ test "an enquiry costs 8 points, though the team finishes before its answer come
       expect wrens.get("/standings").int_at("standings.0.points") == 91
       move_clock(day)
     }
+
+    expect answers(wrens) == [(7, none)]
   })
 }
 
@@ -137,6 +152,97 @@ test "when teammates send different enquiries at once, one is accepted and paid 
 
     repeat = ask[first].enquire(work[first])
     expect repeat.status() == 201 and repeat.body == replies[first].body
-    expect ann.enquiries() == 1
+
+    kill()
+    start([])
+    expect ann.enquiries() == 1 and ann.get("/enquiries").json_at("enquiries") == "[{repeat.body}]"
+    move_clock(day)
+    expect answers(ann) == [(0, some(secret_chain()[0]))]
+  })
+}
+
+test "an answer arrives at the start of the next day, for the team that asked, with no page" {
+  with_small_hunt(() => {
+    game = Game.current()
+    (owls, rivals, chain) = (game.add_team("owls"), game.add_team("rivals"), secret_chain())
+    move_clock(20h)
+    reply = owls.enquire([])
+    move_clock(4h - 1m)
+    expect owls.get("/enquiries").json_at("enquiries") == "[{reply.body}]"
+
+    move_clock(1m)
+    expect answers(owls) == [(0, some(chain[0]))]
+    expect owls.get("/enquiries").text_at("enquiries.0.next.citation")
+      == owls.get("/clue").text_at("footnote")
+    expect owls.read_page(chain[0].edition, chain[0].page).status() == 403
+    expect rivals.get("/enquiries").body == `{"enquiries":[]}`
+  })
+}
+
+test "an answer counts the links that are right from the first, and names the next" {
+  with_small_hunt(() => {
+    (larks, chain) = (Game.current().add_team("larks"), secret_chain())
+    (a, b, c, x) = (chain[0], chain[1], chain[2], stray_page(chain))
+    larks.request_pages([a, b, x])
+
+    move_clock(day * 4)
+    expect larks.enquire([a, x]).status() == 201
+    expect larks.enquire([a, b]).text_at("error") == "enquiry_pending"
+    refusal = larks.enquire([a, b, c])
+    expect refusal.text_at("error") == "not_received"
+    expect refusal.body == larks.enquire([a, b, stray_page(chain, 11)]).body
+
+    move_clock(day)
+    expect larks.enquire([a, b]).status() == 201
+    expect answers(larks) == [(1, some(b))]
+
+    move_clock(day)
+    expect larks.enquire([x, b]).status() == 201
+    expect answers(larks) == [(1, some(b)), (2, some(c))]
+
+    move_clock(day)
+    expect answers(larks) == [(1, some(b)), (2, some(c)), (0, some(a))] and larks.enquiries() == 3
+  })
+}
+
+test "an answer about the whole chain names no link, and doesn't finish the hunt" {
+  with_small_hunt(() => {
+    (ann, chain) = (Game.current().add_team("ann"), secret_chain())
+    too_long = chain + [stray_page(chain)]
+    ann.request_pages(too_long)
+
+    move_clock(day * 27)
+    expect ann.enquire(chain).status() == 201
+    move_clock(day)
+    expect ann.enquire(too_long).status() == 201 and answers(ann) == [(7, none)]
+
+    move_clock(day)
+    expect answers(ann) == [(7, none), (7, none)] and not ann.get("/enquiries").contains("next")
+    expect ann.enquire([]).text_at("error") == "too_late" and ann.enquiries() == 2
+    expect not ann.get("/standings").contains("points")
+  })
+}
+
+test "a team can follow the librarian alone, whose citations are the solution's, ungarbled" {
+  with_small_hunt(() => {
+    game = Game.current()
+    ann = game.add_team("ann")
+    var work = List<Link>(), citations = List<Text>()
+    for at in 0..7 {
+      expect ann.enquire(work).status() == 201
+      move_clock(day)
+      citations.push(ann.get("/enquiries").text_at("enquiries.{at}.next.citation"))
+      work.push(answers(ann)[at].1 else panic("the chain ended early"))
+      ann.request_pages(work[at..])
+      move_clock(day * 2)
+    }
+
+    expect ann.submit(work).int_at("points") == 22 * 3 + 7 + 7 * 8
+
+    move_clock(day * 9)
+    olga = organizer()
+    _ = olga.post("{game.path}/solution", "")
+    solution = olga.get("{game.path}/solution")
+    expect citations == List.filled_by(7, at => solution.text_at("chain.{at}.citation"))
   })
 }

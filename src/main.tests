@@ -84,6 +84,17 @@ test "whatever fails, a team is charged for just what it gets, and a retry costs
   })
 }
 
+test "whatever fails, a team pays for an enquiry only if it's saved, and only once" with scenarios {
+  set_time_limit(120s)
+  with_small_hunt(() => {
+    ann = Game.current().add_team("ann").with_key("key")
+    reply = simulate(() => ann.enquire([]))
+    saved = ann.get("/enquiries").int_at("enquiries.size")
+    expect ann.enquiries() == saved and (saved == 1 or reply.end is not :status(201))
+    expect ann.enquire([]).status() == 201 and ann.enquiries() == 1
+  })
+}
+
 // Every read under the hunt, of book 1 and its page 10, but the standings, which count each
 // team's requests.
 fn reads_under_hunt() -> List<Text> {
@@ -107,6 +118,7 @@ test "a rival can't tell which books a team is after" with scenarios {
     before = paths.map(path => bo.get(path).body)
 
     expect ann.request_page(1, 10).status() == 201 and ann.borrow(1).status() == 201
+    expect ann.enquire([]).status() == 201
     move_clock(day * 5)
     expect paths.map(path => bo.get(path).body) == before
   })
@@ -118,6 +130,7 @@ test "no read shows a quotation before its page has arrived" with scenarios {
     game = Game.current()
     ann = game.add_team("ann")
     expect ann.request_page(1, 10).status() == 201 and ann.borrow(1).status() == 201
+    expect ann.enquire([]).status() == 201
     move_clock(day * 2 - 1m)
     for path in reads_under_hunt() {
       for client in [ann.client, game.olga] {

@@ -12,6 +12,7 @@ import ./branches { Branch }
 import ./calendar { Day, Phase, Schedule }
 import ./catalog { Catalog, Clue, Edition, Link }
 import ./invention
+import ./librarian { Answer }
 import ./listing { Listing }
 import ./printing { IndexEntry, Page }
 import ./scoring { Finish, Score }
