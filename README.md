@@ -72,6 +72,22 @@ finish before the answer comes. A refusal is free, and is a 409 with the first o
 4. `already_requested`: your team has asked about that very chain before.
 5. `enquiry_pending`: your last answer hasn't arrived.
 
+## Seeing who's stuck
+
+At any time, `GET /progress` gives the organizer `{teams: [{team, links, status}]}`, with the fewest
+links first, and then by name. A team's `links` is how many of the hunt's links have reached it,
+alone or in their books, from the first and without a gap. Its status is the first that applies:
+
+1. `solved`.
+2. `unsubmitted`: every link has reached the team.
+3. `waiting`: a photocopy of the first missing link is on its way, or the team has a loan of that
+   edition waiting or in transit.
+4. `searching`. This is the team to remind of the librarian, if it stays that way.
+
+After the hunt it shows how day 30 ended, and nothing that arrives later counts. It names no edition
+or page, but it would tell a team whether it's on the trail, so don't pass it on. An organizer who's
+on a team in that hunt gets 403 `playing` until the solution is published.
+
 ## Routes
 
 All but `/join`, `/login` and `/healthz` need a bearer token. A write under `/hunts` that repeats an
@@ -99,6 +115,7 @@ The rest are under `/hunts/:hunt`.
 | `GET /editions/:edition/pages/:page`, `GET /editions/:edition/index` | player | Reading |
 | `POST /enquiries`, `GET /enquiries` | player | `{chain}` so far, and the librarian's answers, oldest first |
 | `POST /submissions` | player | `{chain: [{edition, page}, …]}` |
+| `GET /progress` | organizer | Who's stuck |
 | `GET /standings` | member | Ranks and points |
 | `POST /solution`, then `GET /solution` | organizer, then member | Publishing the answer once the hunt is over |
 

@@ -14,6 +14,15 @@ pub fn Phase.is_before(self, other: Phase) -> Bool {
   @position() < other.position()
 }
 
+// Nothing has arrived before the first day, and nothing that arrives after the last counts.
+pub fn Phase.nearest_day(self) -> Day {
+  match self {
+    :upcoming => 1
+    :running(day) => day
+    :over => last_day
+  }
+}
+
 fn Phase.position(self) -> Int {
   match self {
     :upcoming => 0

@@ -27,8 +27,8 @@ pub fn State.read_clue(self, player: Player, now: Moment) -> Clue {
   @catalog(player.hunt_id).clue
 }
 
-fn State.has_photocopy(self, player: Player, link: Link, today: Day) -> Bool {
-  @photocopies.get((player.team_id, link.edition, link.page)) is some(photocopy)
+fn State.has_photocopy(self, team_id: Str, link: Link, today: Day) -> Bool {
+  @photocopies.get((team_id, link.edition, link.page)) is some(photocopy)
     and photocopy.arrives <= today
 }
 
@@ -51,7 +51,8 @@ pub fn State.read_page(self, player: Player, link: Link, now: Moment) -> Page {
   catalog = @catalog(player.hunt_id)
   edition = error.found(catalog.editions.get(link.edition))
   if not edition.has_page(link.page) { fail error.not_found() }
-  if not @has_photocopy(player, link, today) and not @has_book(player, link.edition, today) {
+  if not @has_photocopy(player.team_id, link, today)
+      and not @has_book(player, link.edition, today) {
     fail error.forbidden("Your team doesn't have that page.", code: "not_in_hand")
   }
 
@@ -74,7 +75,7 @@ pub fn State.read_index(self, player: Player, edition: Int, now: Moment) -> List
 
 // Whether that page has ever reached the team, alone or in its book.
 fn State.has_received(self, player: Player, link: Link, today: Day) -> Bool {
-  @has_photocopy(player, link, today)
+  @has_photocopy(player.team_id, link, today)
     or (@shelves.get((player.hunt_id, link.edition)) is some(shelf)
       and shelf.on(today).has_reached(player.team_id))
 }
@@ -114,9 +115,64 @@ pub fn State.read_answer(self, player: Player, asked_on: Int, now: Moment) -> An
   librarian.answer(@catalog(player.hunt_id), enquiry.chain)
 }
 
+pub type Status = solved | unsubmitted | waiting | searching
+
+// `links` is how many of the hunt's links have reached the team, from the first and without a gap.
+pub data Progress { team: Team, links: Size, status: Status }
+
+// `shelves` has today's shelf for each link of the chain.
+fn State.team_progress(
+  self,
+  team_id: Str,
+  team: Team,
+  chain: [Link],
+  shelves: [Shelf],
+  today: Day,
+) -> Progress {
+  for links, link in chain {
+    shelf = shelves[links]
+    if @has_photocopy(team_id, link, today) or shelf.has_reached(team_id) { continue }
+
+    // It hasn't arrived, so whatever the team has asked for is still to come.
+    is_coming =
+      @photocopies.has((team_id, link.edition, link.page)) or shelf.place_of(team_id) is not none
+    return Progress { team, links, status: if is_coming { :waiting } else { :searching } }
+  }
+
+  // A team can't finish without every link.
+  status: Status = if team.score.finish is none { :unsubmitted } else { :solved }
+  Progress { team, links: chain.size, status }
+}
+
+fn State.progress_on(self, hunt_id: Str, today: Day) -> List<Progress> {
+  chain = @catalog(hunt_id).chain
+
+  // Bringing a long line up to date is slow, so it's done once for all of the teams.
+  shelves = chain.map(link => @shelf(hunt_id, link.edition, today))
+  @teams.all()
+    .under(hunt_id)
+    .to_list()
+    .map((((_, team_id), team)) => @team_progress(team_id, team, chain, shelves, today))
+}
+
+// Every team's progress. It would tell a player which of their team's pages are links.
+pub fn State.read_progress(
+  self,
+  organizer: Staff<Text>,
+  hunt_id: Str,
+  now: Moment,
+) -> List<Progress> {
+  hunt = error.found(@hunts.get(hunt_id))
+  if @players.has((organizer.id, hunt_id)) and not hunt.is_published() {
+    fail error.forbidden("You're on a team in this hunt.", code: "playing")
+  }
+
+  @progress_on(hunt_id, hunt.phase_at(now).nearest_day())
+}
+
 // The whole catalog, once the organizer has published the solution.
 pub fn State.published_catalog(self, hunt_id: Str) -> Frozen<Catalog> {
-  if error.found(@hunts.get(hunt_id)).reached is not :over {
+  if not error.found(@hunts.get(hunt_id)).is_published() {
     fail error.conflict("The solution hasn't been published.", code: "not_published")
   }
 

@@ -207,7 +207,8 @@ test "an answer counts the links that are right from the first, and names the ne
 
 test "an answer about the whole chain names no link, and doesn't finish the hunt" {
   with_small_hunt(() => {
-    (ann, chain) = (Game.current().add_team("ann"), secret_chain())
+    game = Game.current()
+    (ann, chain) = (game.add_team("ann"), secret_chain())
     too_long = chain + [stray_page(chain)]
     ann.request_pages(too_long)
 
@@ -220,6 +221,7 @@ test "an answer about the whole chain names no link, and doesn't finish the hunt
     expect answers(ann) == [(7, none), (7, none)] and not ann.get("/enquiries").contains("next")
     expect ann.enquire([]).text_at("error") == "too_late" and ann.enquiries() == 2
     expect not ann.get("/standings").contains("points")
+    expect game.progress() == ["Team ann: 7 unsubmitted"]
   })
 }
 

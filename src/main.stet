@@ -16,6 +16,7 @@ import ./invention
 import ./loans
 import ./photocopies
 import ./printing
+import ./progress
 import ./reading
 import ./results
 import ./scoring
@@ -43,6 +44,7 @@ fn add_routes(edit router: http.Router<Text>) {
   loans.add_routes(edit router)
   reading.add_routes(edit router)
   enquiries.add_routes(edit router)
+  progress.add_routes(edit router)
   results.add_routes(edit router)
   router.health("/healthz", () => true)
 }

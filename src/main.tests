@@ -29,7 +29,12 @@ fn set_up_customer(name: Str) -> Customer {
   Customer {
     people: [team.client],
     staff: [game.olga],
-    staff_only: ["POST /hunts", "POST /hunts/:hunt/solution", "/hunts/:hunt/teams/*"],
+    staff_only: [
+      "POST /hunts",
+      "POST /hunts/:hunt/solution",
+      "GET /hunts/:hunt/progress",
+      "/hunts/:hunt/teams/*",
+    ],
     leavers: [(spare, game.olga.new_request("DELETE", spare_place, ""))],
   }
 }

@@ -65,6 +65,15 @@ pub fn Game.add_team(self, name: Str, branch: Str = "alderwick") -> Side {
   Side { id, client, hunt_path: @path }
 }
 
+// Each row of the organizer's progress, as "Team ann: 2 searching".
+pub fn Game.progress(self) -> List<Text> {
+  reply = @olga.get("{@path}/progress")
+  List.filled_by(reply.int_at("teams.size"), at => {
+    (team, links) = (reply.text_at("teams.{at}.team"), reply.int_at("teams.{at}.links"))
+    "{team}: {links} {reply.text_at("teams.{at}.status")}"
+  })
+}
+
 pub fn Side.get(self, path: Str) -> Reply { @client.get("{@hunt_path}{path}") }
 
 pub fn Side.post(self, path: Str, body: Str) -> Reply { @client.post("{@hunt_path}{path}", body) }

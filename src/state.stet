@@ -4,7 +4,7 @@ part desk, rules, secrecy
 
 import error
 import unicode
-import server/http { Request }
+import server/http { Request, Staff }
 import server/saved_state { Tx }
 import server/store
 import ./access { Player }
@@ -37,6 +37,8 @@ pub fn Hunt.phase_at(self, now: Moment) -> Phase {
   by_clock = @schedule.phase_at(now)
   if by_clock.is_before(@reached) { @reached } else { by_clock }
 }
+
+fn Hunt.is_published(self) -> Bool { @reached is :over }
 
 pub data Team { name: Name, branch: Branch, score: Score = Score() }
 
