@@ -72,6 +72,15 @@ finish before the answer comes. A refusal is free, and is a 409 with the first o
 4. `already_requested`: your team has asked about that very chain before.
 5. `enquiry_pending`: your last answer hasn't arrived.
 
+### If you don't finish
+
+Once the solution is published, and not before, each row of the standings has `links`. That's how
+many of the hunt's links had reached the team by day 30, alone or in their books, from the first and
+without a gap. Unfinished teams with a link are then ranked after all the finishers, though they have
+no `points`. More links come first, and then fewer points spent on requests, wrong chains and
+enquiries. Teams that are equal in both share a rank and are listed by name, and the next rank skips,
+as in 4, 4, 6. Teams with no links come last, by name, without a rank.
+
 ## Seeing who's stuck
 
 At any time, `GET /progress` gives the organizer `{teams: [{team, links, status}]}`, with the fewest
@@ -116,7 +125,7 @@ The rest are under `/hunts/:hunt`.
 | `POST /enquiries`, `GET /enquiries` | player | `{chain}` so far, and the librarian's answers, oldest first |
 | `POST /submissions` | player | `{chain: [{edition, page}, …]}` |
 | `GET /progress` | organizer | Who's stuck |
-| `GET /standings` | member | Ranks and points |
+| `GET /standings` | member | Ranks, points, and counts of `requests`, `wrong_chains` and `enquiries` |
 | `POST /solution`, then `GET /solution` | organizer, then member | Publishing the answer once the hunt is over |
 
 ## How sure it is

@@ -170,6 +170,12 @@ pub fn State.read_progress(
   @progress_on(hunt_id, hunt.phase_at(now).nearest_day())
 }
 
+// How far each team got. It's none until the organizer has published the solution.
+pub fn State.published_progress(self, hunt_id: Str) -> List<Progress>? {
+  if not error.found(@hunts.get(hunt_id)).is_published() { return none }
+  @progress_on(hunt_id, calendar.last_day)
+}
+
 // The whole catalog, once the organizer has published the solution.
 pub fn State.published_catalog(self, hunt_id: Str) -> Frozen<Catalog> {
   if not error.found(@hunts.get(hunt_id)).is_published() {

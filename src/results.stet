@@ -6,7 +6,8 @@ import server/verbs { Verbs }
 import ./access
 import ./catalog { Link }
 import ./footnotes
-import ./state { database }
+import ./scoring { Entry }
+import ./state { database, State }
 
 pub fn add_routes(edit router: http.Router<Text>) {
   router.write("POST /hunts/:hunt/submissions", submit)
@@ -42,24 +43,36 @@ data Standing is Json {
   requests: Int,
   wrong_chains: Int,
   enquiries: Int,
+  links: Int?,
 }
 
 data Standings is Json { standings: List<Standing> }
 
+// Fails with 404 if there's no such hunt.
+fn named_entries(state: State, hunt_id: Str) -> List<(Text, Entry)> {
+  if state.published_progress(hunt_id) is some(progress) {
+    return progress.map(it => (it.team.name, Entry { score: it.team.score, links: it.links }))
+  }
+
+  teams = state.teams.all().under(hunt_id).values()
+  teams.map(team => (team.name, Entry { score: team.score, links: none }))
+}
+
 fn show_standings(_: SignedIn<Text>, request: Request, hunt: Str) -> Standings {
   database.read(request, state => {
-    _ = error.found(state.hunts.get(hunt))
-    teams = state.teams.all().under(hunt).values()
-    standings = teams.map(team => {
-      score = team.score
+    named = named_entries(state, hunt)
+    entries = named.map(((_, entry)) => entry)
+    standings = named.map(((team, entry)) => {
+      score = entry.score
       Standing {
-        rank: score.finish.map(_ => 1 + teams.count(rival => rival.score.is_ahead_of(score))),
-        team: team.name,
+        rank: entry.rank(entries),
+        team,
         points: score.points(),
         solved_on_day: score.finish?.day,
         requests: score.requests,
         wrong_chains: score.wrong_chains,
         enquiries: score.enquiries,
+        links: entry.links,
       }
     })
 

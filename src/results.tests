@@ -1,5 +1,5 @@
-import server/scenarios { day, move_clock }
-import ./scenes { Game, with_hunt }
+import server/scenarios { Reply, day, move_clock }
+import ./scenes { Game, secret_chain, with_hunt, with_small_hunt }
 
 with scenarios
 
@@ -41,5 +41,62 @@ test "not even the organizer sees the solution until it's too late to submit it"
 
     move_clock(-1h)
     expect ann.submit([Link { edition: 1, page: 10 }]).text_at("error") == "hunt_over"
+  })
+}
+
+data Row is Json { rank: Int?, team: Text, links: Int?, points: Int? }
+
+// The rank, name, links and points of each row of the standings.
+fn rows(standings: Reply) -> List<(Int?, Text, Int?, Int?)> {
+  json.decode<List<Row>>(standings.json_at("standings"))
+    .map(it => (it.rank, "{it.team.trim_prefix("Team ")}", it.links, it.points))
+}
+
+test "teams that got partway are ranked, but only once the solution is published" {
+  with_small_hunt(() => {
+    (game, chain) = (Game.current(), secret_chain())
+    names = ["herons", "gulls", "finches", "doves", "crows", "wrens", "owls", "idlers"]
+    [herons, gulls, finches, doves, crows, wrens, owls, _] =
+      names.map(name => game.add_team(name)) else panic("there are eight")
+    for team in [wrens, owls] { team.request_pages(chain) }
+    for team in [doves, finches, gulls] { team.request_pages(chain[..4]) }
+    crows.request_pages(chain[..6])
+    crows.waste_requests(20, chain)
+    doves.waste_requests(8, chain)
+    gulls.waste_requests(9, chain)
+    herons.request_pages([chain[1]])
+    expect finches.enquire([]).status() == 201
+
+    move_clock(day * 28)
+    for team in [wrens, owls] { expect team.submit(chain).int_at("points") == 94 }
+    crows.request_pages([chain[6]])
+
+    move_clock(day * 5)
+    olga = scenes.organizer()
+    expect rows(olga.get("{game.path}/standings")) == [
+      (1, "wrens", none, 94),
+      (2, "owls", none, 94),
+      (none, "crows", none, none),
+      (none, "doves", none, none),
+      (none, "finches", none, none),
+      (none, "gulls", none, none),
+      (none, "herons", none, none),
+      (none, "idlers", none, none),
+    ]
+
+    expect olga.post("{game.path}/solution", "").status() == 204
+    expect rows(scenes.log_in("herons").get("{game.path}/standings")) == [
+      (1, "wrens", 7, 94),
+      (2, "owls", 7, 94),
+      (3, "crows", 6, none),
+      (4, "doves", 4, none),
+      (4, "finches", 4, none),
+      (6, "gulls", 4, none),
+      (none, "herons", 0, none),
+      (none, "idlers", 0, none),
+    ]
+
+    expect Game.current().progress().has("Team crows: 6 waiting")
+    expect olga.get("/hunts/nothing/standings").status() == 404
   })
 }

@@ -97,3 +97,22 @@ pub fn Score.is_ahead_of(self, rival: Score) -> Bool {
   (some(rival_points), some(rival_finish)) = (rival.points(), rival.finish) else return true
   (points, finish.at) < (rival_points, rival_finish.at)
 }
+
+// A team in the standings. Its links aren't known there until the solution is published.
+pub data Entry { score: Score, links: Size? }
+
+// Finishers come first. The others go by more links, and then by fewer points spent.
+fn Entry.is_ahead_of(self, rival: Entry) -> Bool {
+  if @score.finish is not none or rival.score.finish is not none {
+    return @score.is_ahead_of(rival.score)
+  }
+
+  (some(links), some(rival_links)) = (@links, rival.links) else return false
+  (-links, @score.points_spent()) < (-rival_links, rival.score.points_spent())
+}
+
+// Teams that are level share a rank, and the next one skips accordingly.
+pub fn Entry.rank(self, entries: [Entry]) -> Int? {
+  if @score.finish is none and (@links else 0) == 0 { return none }
+  1 + entries.count(rival => rival.is_ahead_of(self))
+}

@@ -37,3 +37,16 @@ test "fewer points win, then an earlier finish, and any finish beats none" {
   expect thrifty.is_ahead_of(as_thrifty) and not thrifty.is_ahead_of(thrifty)
   expect hasty.is_ahead_of(Score {}) and not Score {}.is_ahead_of(Score {})
 }
+
+test "a team with every link is behind any finisher, and a wrong chain counts against it" {
+  entries = [
+    Entry { score: Score { requests: 2_000, finish: finish_on(30) }, links: 7 },
+    Entry { score: Score { requests: 9, enquiries: 1 }, links: 7 },
+    Entry { score: Score { requests: 7, wrong_chains: 1 }, links: 7 },
+    Entry { score: Score { requests: 18 }, links: 7 },
+    Entry { score: Score { requests: 1 }, links: 1 },
+    Entry { score: Score {}, links: 0 },
+  ]
+
+  expect entries.map(entry => entry.rank(entries)) == [1, 2, 2, 4, 5, none]
+}
