@@ -37,6 +37,15 @@ pub fn with_small_hunt(scene: fn()) {
   scenarios.run(small_server.main, settings: olga_settings, () => after_first_hunt(scene))
 }
 
+// A server whose data folder starts with these files.
+pub fn with_data(files: [(Str, [u8])], scene: fn()) {
+  scenarios.run(main.main, autostart: false, settings: olga_settings, () => {
+    for (name, bytes) in files { scenarios.write_file("data/{name}", bytes) }
+    scenarios.start([])
+    scene()
+  })
+}
+
 // The server's first hunt, as `with_hunt` sets up. The list has the newest first.
 pub fn Game.current() -> Game {
   olga = organizer()
