@@ -111,7 +111,7 @@ pub fn State.judge(edit self, player: Player, chain: [Link], now: Moment) -> Sco
 // The answer to the enquiry that the team made on that day. It's none until it has arrived.
 pub fn State.read_answer(self, player: Player, asked_on: Int, now: Moment) -> Answer? {
   if player.today(now) <= asked_on { return none }
-  enquiry = try @enquiries.get((player.team_id, asked_on))
+  enquiry = try @enquiries.get((player.hunt_id, player.team_id, asked_on))
   librarian.answer(@catalog(player.hunt_id), enquiry.chain)
 }
 

@@ -50,14 +50,14 @@ fn create(caller: SignedIn<Text>, request: Request, hunt: Str, new: NewEnquiry) 
 
     state.check_received(player, new.chain, today)
     enquiry = Enquiry { chain: new.chain }
-    if state.enquiries.all().under(player.team_id).values().has(enquiry) {
+    if state.enquiries.all().under((hunt, player.team_id)).values().has(enquiry) {
       fail error.conflict(
         "Your team has already asked about that chain.",
         code: "already_requested",
       )
     }
 
-    key = (player.team_id, today)
+    key = (hunt, player.team_id, today)
     if state.enquiries.has(key) {
       fail error.conflict("Your team is still waiting for an answer.", code: "enquiry_pending")
     }
@@ -75,8 +75,8 @@ fn list(caller: SignedIn<Text>, request: Request, hunt: Str) -> EnquiryList {
     player = access.reader(state, caller, hunt)
     _ = player.today(now)  // Even an empty list is open only while the hunt runs.
     var enquiries = List<EnquiryView>()
-    for row in state.enquiries.all().under(player.team_id) {
-      (_, asked_on) = row.key()
+    for row in state.enquiries.all().under((hunt, player.team_id)) {
+      (_, _, asked_on) = row.key()
       enquiries.push(view(player, asked_on, row.value(), state.read_answer(player, asked_on, now)))
     }
 

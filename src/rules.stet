@@ -151,9 +151,9 @@ pub State is saved_state.Stored {
     )
     proved require kept_enquiries_are_earned
 
-    enquiries_add_up = teams.all_changes(before.teams, ((_, team_id), was, now) => {
+    enquiries_add_up = teams.all_changes(before.teams, (key, was, now) => {
       charged = (now?.score.enquiries else 0) - (was?.score.enquiries else 0)
-      charged == enquiries.count_under(team_id) - before.enquiries.count_under(team_id)
+      charged == enquiries.count_under(key) - before.enquiries.count_under(key)
     })
 
     kept_enquiries_add_up =
@@ -215,19 +215,16 @@ fn photocopies_are_paid_for(before: State, after: State, tx: Tx) -> Bool {
   })
 }
 
-// An enquiry's key doesn't name its hunt either. One made on the last day would get no answer.
+// One that's made on the last day would get no answer.
 fn enquiries_are_earned(before: State, after: State, tx: Tx) -> Bool {
-  after.enquiries.all_changes(before.enquiries, ((team_id, day), _, now) => {
-    enquiry = now else return false
-    not after.teams.all_changes(before.teams, ((hunt_id, charged_id), _, _) => {
-      is_payer = charged_id == team_id
-        and before.turn_of(tx.user_id, hunt_id, tx.now) is some(turn)
-        and turn.team_id == team_id
-        and day == turn.today
-        and day < 30
-        and before.has_pages(turn, enquiry.chain)
-      not is_payer
-    })
+  after.enquiries.all_changes(before.enquiries, ((hunt_id, team_id, day), _, now) => {
+    now is some(enquiry)
+      and before.turn_of(tx.user_id, hunt_id, tx.now) is some(turn)
+      and turn.team_id == team_id
+      and turn.today == day
+      and day < 30
+      and after.enquiries_of(hunt_id, team_id) > before.enquiries_of(hunt_id, team_id)
+      and before.has_pages(turn, enquiry.chain)
   })
 }
 
@@ -259,6 +256,10 @@ fn charges_add_up(before: State, after: State) -> Bool {
 
 fn State.requests_of(self, hunt_id: Str, team_id: Str) -> Size {
   @teams.get((hunt_id, team_id))?.score.requests else 0
+}
+
+fn State.enquiries_of(self, hunt_id: Str, team_id: Str) -> Size {
+  @teams.get((hunt_id, team_id))?.score.enquiries else 0
 }
 
 // The earlier line may list the team too, with a loan that has run out since it was saved.

@@ -143,6 +143,93 @@ pub fn verdict_hides_the_rest(
   )
 }
 
+// A chain is refused for its pages on the records alone, so sending an enquiry tells nothing.
+pub fn receipt_hides_the_rest(
+  edit state: State,
+  player: Player,
+  chain: [Link],
+  today: Day,
+  other: Frozen<Catalog>,
+) -> ProofOnly<Bool> fails nothing {
+  claim result
+
+  real = state.catalogs.get(player.hunt_id) else return proof_only(true)
+  before = outcome(() => state.check_received(player, chain, today))
+  state.catalogs.put(player.hunt_id, other)
+  after = outcome(() => state.check_received(player, chain, today))
+  proof_only(if has_same_records(real, other) { identical(before, after) })
+}
+
+// The pages of the team's own enquiry of that day, once the next day has begun. The rules see to it
+// that they had all reached the team.
+fn State.answered_work(self, player: Player, asked_on: Int, now: Moment) -> List<Link>? {
+  :running(today) = player.hunt.phase_at(now) else return none
+  enquiry = try @enquiries.get((player.hunt_id, player.team_id, asked_on))
+  if asked_on < today { enquiry.chain } else { none }
+}
+
+// Whether the chains agree on what the clue cites, and on what each of those pages does.
+spec fn cite_the_same(real: [Link], other: [Link], pages: [Link]) -> Bool {
+  other.get(0) == real.get(0) and every at in 0..real.size {
+    if pages.has(real[at]) { other.get(at + 1) == real.get(at + 1) }
+  }
+}
+
+// Asking for an answer tells nothing until it has arrived. Then it tells only which links are cited
+// by the clue, and by the pages of the chain that the team asked about.
+pub fn answer_hides_the_rest(
+  edit state: State,
+  player: Player,
+  asked_on: Int,
+  now: Moment,
+  other: Frozen<Catalog>,
+) -> ProofOnly<Bool> fails nothing {
+  claim result
+
+  real = state.catalogs.get(player.hunt_id) else return proof_only(true)
+  work = state.answered_work(player, asked_on, now)
+  before = outcome(() => state.read_answer(player, asked_on, now))
+  state.catalogs.put(player.hunt_id, other)
+  after = outcome(() => state.read_answer(player, asked_on, now))
+  pages = work else return proof_only(identical(before, after))
+  proof_only(
+    if has_same_records(real, other) and cite_the_same(real.chain, other.chain, pages) {
+      identical(before, after)
+    }
+  )
+}
+
+// Asking for the progress tells an organizer who's on a team nothing, until the hunt has been saved
+// as over.
+pub fn progress_is_hidden_from_players(
+  edit state: State,
+  organizer: Staff<Text>,
+  hunt_id: Str,
+  now: Moment,
+  other: Frozen<Catalog>,
+) -> ProofOnly<Bool> fails nothing {
+  claim result
+
+  is_playing = state.players.has((organizer.id, hunt_id))
+  if not is_playing or state.hunts.get(hunt_id)?.reached == :over { return proof_only(true) }
+  before = outcome(() => state.read_progress(organizer, hunt_id, now))
+  state.catalogs.put(hunt_id, other)
+  after = outcome(() => state.read_progress(organizer, hunt_id, now))
+  proof_only(identical(before, after))
+}
+
+// Nor do the standings learn of any team's links until then.
+pub fn links_are_hidden(edit state: State, hunt_id: Str, other: Frozen<Catalog>) -> ProofOnly<Bool>
+    fails nothing {
+  claim result
+
+  if state.hunts.get(hunt_id)?.reached == :over { return proof_only(true) }
+  before = outcome(() => state.published_progress(hunt_id))
+  state.catalogs.put(hunt_id, other)
+  after = outcome(() => state.published_progress(hunt_id))
+  proof_only(identical(before, after))
+}
+
 // Asking for the solution tells nothing until the hunt has been saved as over.
 pub fn solution_is_hidden(
   edit state: State,

@@ -73,8 +73,9 @@ pub type State {
   pub photocopies: store.Table<(Text, Int, Int), Photocopy> = store.Table(),
   // By hunt and edition, once a team has asked for it. Read them with `shelf` or `shelves_with`.
   pub shelves: store.Table<(Text, Int), Shelf> = store.Table(),
-  // By team and the day that it asked. The answer arrives the day after, so there's one a day.
-  pub enquiries: store.Table<(Text, Int), Enquiry> = store.Table(),
+  // By hunt, team and the day that it asked. The answer arrives the day after, so there's one a
+  // day.
+  pub enquiries: store.Table<(Text, Text, Int), Enquiry> = store.Table(),
 }
 
 pub State is store.Tables

@@ -289,7 +289,7 @@ test "a wrong chain is never forgiven" {
 
 // Saves an enquiry, and charges nobody.
 fn add_enquiry(edit state: State, team_id: Str, chain: [Link] = [], day: Int = today) {
-  state.enquiries.put((team_id, day), Enquiry { chain })
+  state.enquiries.put(("march", team_id, day), Enquiry { chain })
 }
 
 fn enquire(edit state: State, team_id: Str, chain: [Link] = [], day: Int = today) {
@@ -303,7 +303,7 @@ test "an enquiry is never changed or taken back" {
   enquire(edit before, "owls")
   other_work = [Link { edition: 1, page: 10 }]
   expect broken_by("ann", state => add_enquiry(edit state, "owls", other_work), before) == rule
-  expect broken_by("ann", state => state.enquiries.remove(("owls", today)), before) == rule
+  expect broken_by("ann", state => state.enquiries.remove(("march", "owls", today)), before) == rule
 }
 
 test "a new enquiry is the caller's team's, is paid for in time, and cites pages that it has" {
