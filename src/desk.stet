@@ -129,6 +129,15 @@ fn State.team_progress(
   shelves: [Shelf],
   today: Day,
 ) -> Progress {
+  claim result.links <= chain.size and every at, link in chain {
+    if at <= result.links {
+      (at < result.links)
+        == (shelves[at].has_reached(team_id)
+          or (@photocopies.row((team_id, link.edition, link.page)) is some(it)
+            and it.arrives <= today))
+    }
+  }
+
   for links, link in chain {
     shelf = shelves[links]
     if @has_photocopy(team_id, link, today) or shelf.has_reached(team_id) { continue }

@@ -82,11 +82,19 @@ pub fn Score.judge(edit self, chain: [Link], answer: [Link], now: Finish) {
 }
 
 fn Score.points_spent(self) -> Int {
+  claim result == @requests + 10 * @wrong_chains + 8 * @enquiries
+
   @requests + @wrong_chains * points_per_wrong_chain + @enquiries * points_per_enquiry
 }
 
 // A team has none until it has solved the hunt.
 pub fn Score.points(self) -> Int? {
+  claim if @finish is some(it) {
+    result is some(points) and points == 3 * it.day + @points_spent()
+  } else {
+    result is none
+  }
+
   finish = try @finish
   finish.day * points_per_day + @points_spent()
 }
@@ -103,6 +111,17 @@ pub data Entry { score: Score, links: Size? }
 
 // Finishers come first. The others go by more links, and then by fewer points spent.
 fn Entry.is_ahead_of(self, rival: Entry) -> Bool {
+  // No team that didn't finish is ever ahead of one that did, and links don't reorder finishers.
+  claim match (@score.finish, rival.score.finish) {
+    (some(_), some(_)) => result == @score.is_ahead_of(rival.score)
+    (some(_), none) => result
+    (none, some(_)) => not result
+    (none, none) => result
+      == (@links is some(own)
+        and rival.links is some(other)
+        and (own > other or (own == other and @score.points_spent() < rival.score.points_spent())))
+  }
+
   if @score.finish is not none or rival.score.finish is not none {
     return @score.is_ahead_of(rival.score)
   }
