@@ -4,49 +4,12 @@
 One team borrows every book and uses up its requests. Each of the others joins the line for as
 many books as the first argument says. With 500, that's all of them, which takes most of a minute.
 """
-import http.client
-import json
-import os
-import subprocess
 import sys
-import time
 from concurrent.futures import ThreadPoolExecutor
 
+from served import PASSWORD, call, enter_team, print_slowest, start
+
 BOOKS_PER_TEAM = int(sys.argv[1]) if len(sys.argv) > 1 else 5
-PASSWORD = "a long password"
-slowest = {}
-
-
-def start():
-    settings = dict(os.environ, ORGANIZER_NAME="olga", ORGANIZER_PASSWORD=PASSWORD)
-    with open("server.log", "a") as log:
-        server = subprocess.Popen([os.environ["PROGRAM"]], env=settings, stdout=subprocess.PIPE, stderr=log)
-    assert server.stdout.readline(), "the server didn't start"
-    return server
-
-
-def call(token, method, path, body=None, status=200):
-    headers = {"content-type": "application/json"}
-    if token:
-        headers["authorization"] = f"Bearer {token}"
-    began = time.monotonic()
-    connection = http.client.HTTPConnection("127.0.0.1", int(os.environ["PORT"]), timeout=60)
-    connection.request(method, path, body and json.dumps(body), headers)
-    reply = connection.getresponse()
-    text = reply.read()
-    connection.close()
-    route = method + " " + "".join(path.split("?")[0].split("/")[3:4] or [path])
-    slowest[route] = max(slowest.get(route, 0), time.monotonic() - began)
-    assert reply.status == status, (method, path, reply.status, text)
-    return json.loads(text) if text else None
-
-
-def enter_team(number):
-    name = f"trainee{number}"
-    token = call(None, "POST", "/join", {"name": name, "password": PASSWORD})["token"]
-    team = call(olga, "POST", f"{hunt}/teams", {"name": name.ljust(200, "!"), "branch": "corrin"}, 201)
-    call(olga, "PUT", f"{hunt}/teams/{team['id']}/players/{name}", status=204)
-    return token
 
 
 def borrow(token, books):
@@ -58,7 +21,7 @@ server = start()
 try:
     olga = call(None, "POST", "/login", {"name": "olga", "password": PASSWORD})["token"]
     hunt = "/hunts/" + call(olga, "POST", "/hunts", {"name": "March"}, 201)["id"]
-    hoarder, *rivals = [enter_team(number) for number in range(200)]
+    hoarder, *rivals = [enter_team(olga, hunt, number) for number in range(200)]
     call(olga, "POST", f"{hunt}/teams", {"name": "Late", "branch": "corrin"}, 409)
 
     books = call(hoarder, "GET", f"{hunt}/editions?limit=500&q=" + "e+" * 250)["editions"]
@@ -72,6 +35,11 @@ try:
         call(hoarder, "POST", f"{hunt}/photocopies", page, 201)
     assert call(hoarder, "POST", f"{hunt}/photocopies", pages[-1], 409)["error"] == "no_requests_left"
 
+    # An enquiry isn't a request, so the hoarder can still make one.
+    assert call(hoarder, "POST", f"{hunt}/enquiries", {"chain": pages[:100]}, 409)["error"] == "not_received"
+    with ThreadPoolExecutor(8) as pool:
+        list(pool.map(lambda team: call(team, "POST", f"{hunt}/enquiries", {"chain": []}, 201), [hoarder, *rivals]))
+
     server.kill()
     server.wait()
     server = start()
@@ -82,11 +50,14 @@ try:
     assert len(call(olga, "GET", f"{hunt}/teams")["teams"]) == 200
     standings = call(olga, "GET", f"{hunt}/standings")["standings"]
     assert sum(team["requests"] for team in standings) == 2000 + 199 * len(books[:BOOKS_PER_TEAM])
+    assert [team["enquiries"] for team in standings] == [1] * 200
+    progress = call(olga, "GET", f"{hunt}/progress")["teams"]
+    assert len(progress) == 200 and (progress[0]["links"], progress[0]["status"]) == (0, "waiting")
 
     first_loans = [call(team, "GET", f"{hunt}/loans")["loans"][0] for team in [hoarder, *rivals]]
     places = sorted(loan["teams_ahead"] for loan in first_loans if loan["status"] == "waiting")
     assert places == list(range(len(books[0]["copies"]), 200))
-    print({route: f"{seconds * 1000:.0f} ms" for route, seconds in slowest.items()})
+    print_slowest()
 finally:
     server.kill()
     server.wait()
