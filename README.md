@@ -12,7 +12,10 @@ footnotes as the vans bring them.
 
 It listens on `HOST` and `PORT` (127.0.0.1:8080), and keeps its data in the folder `DATA` (data).
 The organizer's account is made at the first start. If it's closed or its password is lost, start
-again with a new `ORGANIZER_NAME`. This sets up a rehearsal with ten-second days:
+again with a new `ORGANIZER_NAME`. Data from before there were enquiries opens as it is, but take a
+backup first if you may go back, since the older program refuses what this one saves.
+
+This sets up a rehearsal with ten-second days:
 
     api() { curl -s "127.0.0.1:8080$2" -H "Authorization: Bearer $1" "${@:3}"; }
     field() { python3 -c "import json, sys; print(json.load(sys.stdin)['$1'])"; }
@@ -117,7 +120,7 @@ The rest are under `/hunts/:hunt`.
 | `POST /teams`, `GET /teams` | organizer | `{name, branch}` enters a team |
 | `PUT`, `DELETE /teams/:team/players/:name` | organizer | Who plays for it |
 | `GET /editions?q=&from=&limit=`, `GET /editions/:edition` | member | The catalog. Pass a reply's `next` as `from` |
-| `GET /team`, `GET /clue` | player | Your team, and the opening clue |
+| `GET /team`, `GET /clue` | player | Your team, with its counts of `requests` and `enquiries`, and the opening clue |
 | `POST /photocopies`, `GET /photocopies` | player | `{edition, page}` |
 | `POST /loans`, `GET /loans` | player | `{edition}` |
 | `POST /loans/:edition/renewal`, `DELETE /loans/:edition` | player | Renewing, and returning or canceling |
@@ -151,8 +154,12 @@ what can't happen, so it's the tests that show that the routes accept a fair req
   That it's of the page that was asked for is only tested.
 - A team finishes only once every page of the hunt's own chain has reached it, and its finish counts
   for that day. Its result is then final, and a wrong chain is never forgiven.
-- Of two teams with equal points, the first to finish is ahead, whatever the clock does. Adding up
-  the points, and turning that order into ranks, are only tested.
+- Of two teams with equal points, the first to finish is ahead, whatever the clock does. Turning
+  that order into ranks is only tested.
+- A team's count of enquiries goes up by one for each that's saved for it, and changes in no other
+  way. An enquiry is the caller's own team's, is dated today and before day 30, cites only pages
+  whose photocopy or book has reached the team, and never changes. That it's the chain that was
+  sent is only tested.
 - A catalog never changes, and the day that a hunt has saved never goes back or ahead of the clock.
 - Only an organizer adds hunts, teams and players, and only a team's own players change its score.
 
@@ -166,11 +173,23 @@ what can't happen, so it's the tests that show that the routes accept a fair req
   - the clue, while the hunt runs
   - a page whose photocopy has arrived, and the pages and index of a book that's in hand
   - whether a whole chain is right, if the submission isn't refused
+  - once the team's own enquiry is answered, the day after it was made, which link the clue cites,
+    and which is cited by each page of the hunt's chain that the enquiry has
+  - the chain, for the progress that's shown to an organizer who isn't on a team in the hunt
   - all of it, once the hunt has been saved as over
 
   This trusts each route to pass the real caller, time and stored data, and says nothing of how long
   a reply takes. A function that's added to the desk needs a proof of its own. Nor is it proved that
   the answer can't be worked out from the records, which come from the same random seed.
+
+**Proved of answers and points** (src/librarian.stet, src/scoring.stet, src/desk.stet)
+- An answer's `right` is how many links match before any differs, and its `next` is the chain's link
+  after those, if there is one. Its citation, and that it does arrive, are only tested.
+- A finisher's points are 3 a day, 1 a request, 8 an enquiry and 10 a wrong chain.
+- In the order that ranks come from, finishers are ahead of everyone else, and links don't reorder
+  them. The others go by more links, and then by fewer points spent.
+- A team's count of links stops at the first that hasn't reached it. That it's given the right day
+  and the right books' lines is only tested.
 
 **Checked each time a hunt is invented** (src/trail.stet)
 - Its chain can be followed from the clue in half the month, by photocopies and the players' own
@@ -184,10 +203,17 @@ what can't happen, so it's the tests that show that the routes accept a fair req
 - That the text of the replies is enough to win. A test player does it from that alone.
 - That a search treats punctuation as spaces, and that an ungarbled footnote's author, title and
   imprint find its edition.
-- That a refused request costs nothing, and a team is charged once through crashes, retries and races.
+- That a refused request or enquiry costs nothing, and a team is charged once through crashes,
+  retries and races.
+- Which refusal an enquiry gets, and that a rival's list doesn't show it.
+- The statuses and order of the progress, which are also compared with the teams' own lists through
+  months of random play.
+- That a hunt which was stored before there were enquiries opens with the same results.
 - That a team which finishes gives up its books.
-- The points and ranks, and finding the caller's team.
+- The ranks' numbers, and finding the caller's team.
 - That the organizer can pick a trainee by any name that they could join under.
 - That a rival's requests stay hidden, apart from their count and what a team can tell by asking for
   the same book.
 - That no sequence of requests gets a 500. That search uses catalogs of some 20 editions.
+- The largest hunts, on the built server. test/largest.py has 200 teams, and slow/month.py, which is
+  run by hand, plays all thirty days with as many.
