@@ -175,12 +175,14 @@ what can't happen, so it's the tests that show that the routes accept a fair req
   - whether a whole chain is right, if the submission isn't refused
   - once the team's own enquiry is answered, the day after it was made, which link the clue cites,
     and which is cited by each page of the hunt's chain that the enquiry has
-  - the chain, for the progress that's shown to an organizer who isn't on a team in the hunt
   - all of it, once the hunt has been saved as over
 
-  This trusts each route to pass the real caller, time and stored data, and says nothing of how long
-  a reply takes. A function that's added to the desk needs a proof of its own. Nor is it proved that
-  the answer can't be worked out from the records, which come from the same random seed.
+  The exception is the progress that's shown to an organizer who isn't on a team in the hunt. That it
+  names no edition or page is only tested.
+
+  The proofs trust each route to pass the real caller, time and stored data, and say nothing of how
+  long a reply takes. A function that's added to the desk needs a proof of its own. Nor is it proved
+  that the answer can't be worked out from the records, which come from the same random seed.
 
 **Proved of answers and points** (src/librarian.stet, src/scoring.stet, src/desk.stet)
 - An answer's `right` is how many links match before any differs, and its `next` is the chain's link
