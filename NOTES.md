@@ -2,10 +2,11 @@
 
 ## Open questions
 
-- **Should an organizer who has played in a hunt ever see its progress before the solution?** Here
-  they're refused only while they're on a team. They can take themselves off it, look and rejoin,
-  or play under a second name, and so learn whether a page that the team has requested is the next
-  link. So an organizer who plays is on trust.
+- **Should a book that was renewed on the van keep its whole week if a rival then asks for it?**
+  That would break rule 3 and SPEC.md: renewed on day 2 and due on day 13, it would keep a rival who
+  asks on day 3 waiting for ten days. So here it's due on day 10, for as long as that rival waits.
+  This is the one case in which a book doesn't get the seven days from its arrival that were asked
+  for. To allow them, rule 3 would have to let a rival wait for up to twelve.
 
 ## What must always hold
 
@@ -27,6 +28,8 @@
    that has reached the team. Apart from their own team's answers, once those arrive, players learn
    nothing new about the chain from enquiries, progress or standings before publication.
 10. A team pays once for each enquiry, and never for a refused one or a rival's.
+11. Renewing never changes when a book arrives, and nobody reads it before then.
+12. Renewing is free, and never makes a book due sooner.
 
 ## Other rules
 
@@ -41,9 +44,15 @@
 - A member's name may be an email address. It isn't confirmed, and works like any other name.
 - A member plays for one team in a hunt. What they did stays the team's if they leave it.
 - A team can make 2,000 requests. Asking again for a page, or for a book that it has or is waiting
-  for, is refused. Renewals are free, and canceling a loan refunds nothing.
+  for, is refused. Canceling a loan refunds nothing.
 - A team is sent the nearest free copy. It's told how many teams are ahead of it, but not which.
-- A renewal needs the book in hand, and runs for seven days from that day.
+- A renewal runs for seven days from that day, or from the book's arrival if it's still on the van.
+  It belongs to that one loan. A team that hasn't been sent a copy gets `not_in_hand`, and one that
+  has gets `rival_waiting` while anyone waits, even if it has renewed before.
+- While rivals wait, every copy is due within seven days of the first one's request, or of being sent
+  if that's later, even if another copy would serve them. That only shortens a renewal that was made
+  on the van, and only for a rival who asked before the book arrived. If they cancel or are sent
+  another copy before the book goes back, they no longer shorten it.
 - A verdict doesn't say which link is wrong. A chain with a page that hasn't reached the team is
   refused without a penalty.
 - An enquiry is answered at the start of the next day, so a team can make one a day, up to day 29.
@@ -70,4 +79,6 @@
 - Anyone can join under any name. The organizer vouches for whose it is, by putting it on a team.
 - A hunt's catalog and its chain are drawn from one 64-bit seed, by a generator that isn't meant for
   secrets.
+- An organizer is trusted not to use the progress to help a team, and gets `playing` only while on
+  one.
 - An organizer may close their account, even if they're the only one.
