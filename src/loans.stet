@@ -36,7 +36,7 @@ fn view(player: Player, edition: Int, shelf: Shelf) -> LoanView {
     status: if shelf.is_in_hand(player.team_id) { :in_hand } else { :in_transit },
     from: loan.home,
     arrives: player.hunt.schedule.start_of(loan.arrives),
-    due: player.hunt.schedule.start_of(loan.due),
+    due: player.hunt.schedule.start_of(shelf.due_back(loan)),
   }
 }
 

@@ -10,7 +10,7 @@ import ./calendar { Day }
 pub const loan_days = 7
 
 // The team has the copy from the start of the day that it arrives, to the start of the day it's
-// due.
+// due back. That's `due` unless a rival is waiting, so read it with `Shelf.due_back`.
 pub data Loan { home: Branch, sent: Day, arrives: Int, due: Int }
 
 // A team's place in the line. It has no loan while the team is waiting.
@@ -32,7 +32,7 @@ pub type Shelf {
   claim every holder in @line {
     every rival in @line {
       if holder.loan is some(loan) and rival.loan is none {
-        loan.due <= max(loan.sent, rival.since) + loan_days
+        loan.due_given(waiting_since(@line)) <= max(loan.sent, rival.since) + loan_days
       }
     }
   }
@@ -45,14 +45,21 @@ pub type Shelf {
         and (@line[earlier].loan is not none or @line[later].loan is none)
     }
   }
-  // No copy is ever overdue, or promised for more than a loan period from today.
+  // No copy is ever overdue, or promised for more than a loan period from today or from its
+  // arrival.
+  // allow(slow-guard): as above
   claim every place in @line {
-    place.since <= @day and if place.loan is some(loan) { @day < loan.due <= @day + loan_days }
+    place.since <= @day
+      and if place.loan is some(loan) {
+        @day < loan.due_given(waiting_since(@line))
+          and loan.due <= max(@day, loan.arrives) + loan_days
+      }
   }
   // A copy spends three days or more on the van, and reaches its team before it's due back.
+  // allow(slow-guard): as above
   claim every place in @line {
     if place.loan is some(loan) {
-      place.since + 3 <= loan.arrives < loan.due
+      place.since + 3 <= loan.arrives < loan.due_given(waiting_since(@line))
         and (@day < loan.arrives or @readers.has(place.team))
     }
   }
@@ -66,6 +73,19 @@ pub type Shelf {
   }
 
 pub Shelf is store.Row
+
+// The day that the first team which is still waiting asked.
+fn waiting_since(line: [Place]) -> Day? { line.first_where(place => place.loan is none)?.since }
+
+// A loan that was renewed on the van could run for more than a loan period after a rival asks. So
+// it's cut short, for as long as that rival waits.
+fn Loan.due_given(self, rival_since: Day?) -> Int {
+  since = rival_since else return @due
+  min(@due, max(@sent, since) + loan_days)
+}
+
+// The day that a copy goes back, as the line stands.
+pub fn Shelf.due_back(self, loan: Loan) -> Int { loan.due_given(waiting_since(@line)) }
 
 // Whether each of these places was there before, with the same loan if it had one.
 spec fn extends_no_loan(before: [Place], after: [Place]) -> Bool {
@@ -127,7 +147,7 @@ pub fn Shelf.place_of(self, team: Str) -> Place? { @line.first_where(place => pl
 
 pub fn Shelf.is_in_hand(self, team: Str) -> Bool {
   claim result == @line.any(place => {
-    place.team == team and place.loan is some(loan) and loan.arrives <= @day < loan.due
+    place.team == team and place.loan is some(loan) and loan.arrives <= @day < @due_back(loan)
   })
 
   @place_of(team)?.loan is some(loan) and loan.arrives <= @day
@@ -153,7 +173,8 @@ fn Shelf.advance_to(edit self, today: Day) {
   // A team loses its place only once it has had the book, and any loan that it had has run out.
   claim every was in old @line {
     (any place in @line { place.team == was.team })
-      or (@has_reached(was.team) and if was.loan is some(loan) { loan.due <= @day })
+      or (@has_reached(was.team)
+        and if was.loan is some(loan) { (old self).due_back(loan) <= @day })
   }
 
   // Nobody is served before a team that was ahead of it.
@@ -216,7 +237,11 @@ fn Shelf.advance_to(edit self, today: Day) {
 fn Shelf.start_next_day(edit self) {
   require @day < calendar.last_day
   claim @day == old @day + 1 and extends_no_loan(old @line, @line)
-  claim only_serves((old @line).filter(place => not place.is_due(@day)), @line, @day)
+  claim only_serves(
+    (old @line).filter(place => not place.is_due(@day, waiting_since(old @line))),
+    @line,
+    @day,
+  )
   claim every team: Text {
     @readers.has(team)
       == ((old @readers).has(team)
@@ -224,23 +249,27 @@ fn Shelf.start_next_day(edit self) {
   }
 
   today = @day + 1
+  rival_since = waiting_since(@line)
   for at, place in @line {
     invariant every branch: Branch {
-      @free.count_of(branch) + lent_from(@line[..at].filter(it => not it.is_due(today)), branch)
+      @free.count_of(branch)
+          + lent_from(@line[..at].filter(it => not it.is_due(today, rival_since)), branch)
         == (old @free).count_of(branch) + lent_from(@line[..at], branch)
     }
 
     loan = place.loan else continue
     if loan.arrives == today { @readers.add(place.team) }
-    if loan.due <= today { @free.push(loan.home) }
+    if place.is_due(today, rival_since) { @free.push(loan.home) }
   }
 
-  @line.retain(place => not place.is_due(today))
+  @line.retain(place => not place.is_due(today, rival_since))
   @day = today
   send_copies(edit @line, edit @free, @day)
 }
 
-fn Place.is_due(self, today: Int) -> Bool { @loan is some(loan) and loan.due <= today }
+fn Place.is_due(self, today: Int, rival_since: Day?) -> Bool {
+  @loan is some(loan) and loan.due_given(rival_since) <= today
+}
 
 // Sends each waiting team in turn the nearest free copy, for as long as there is one.
 fn send_copies(edit line: List<Place>, edit free: List<Branch>, today: Day) {
@@ -304,14 +333,16 @@ fn Shelf.request(edit self, team: Str, branch: Branch) {
   send_copies(edit @line, edit @free, @day)
 }
 
-// The new period starts today, and not when the old one ends. Otherwise a rival who asked tomorrow
-// could wait for nearly two.
+// The new period starts today, or when the book arrives if it's still on the van. It doesn't start
+// when the old one ends, or a rival who asked tomorrow could wait for nearly two.
 fn Shelf.renew(edit self, team: Str) {
   claim if (old @line).any(place => place.loan is none) { fails and @line == old @line }
-  claim succeeds == ((old self).is_in_hand(team) and (old @line).all(it => it.loan is not none))
+  claim succeeds
+    == ((old self).place_of(team) is not none and (old @line).all(it => it.loan is not none))
   claim @line.size == (old @line).size and every at, was in old @line {
     if succeeds and was.team == team {
-      was.loan is some(loan) and @line[at] == Place { ..was, loan: Loan { ..loan, due: @day + 7 } }
+      was.loan is some(loan)
+        and @line[at] == Place { ..was, loan: Loan { ..loan, due: max(@day, loan.arrives) + 7 } }
     } else {
       @line[at] == was
     }
@@ -319,10 +350,9 @@ fn Shelf.renew(edit self, team: Str) {
 
   at = @line.find_where(place => place.team == team) else fail Refusal.not_requested
   loan = @line[at].loan else fail Refusal.not_in_hand
-  if loan.arrives > @day { fail Refusal.not_in_hand }
   if @line.any(place => place.loan is none) { fail Refusal.rival_waiting }
 
-  @line[at].loan = Loan { ..loan, due: @day + loan_days }
+  @line[at].loan = Loan { ..loan, due: max(@day, loan.arrives) + loan_days }
 }
 
 // Returns the team's copy, or gives up its place if it's still waiting.

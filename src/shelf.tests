@@ -1,6 +1,6 @@
 import random
 
-fn due_of(shelf: Shelf, team: Str) -> Int? { shelf.place_of(team)?.loan?.due }
+fn due_of(shelf: Shelf, team: Str) -> Int? { shelf.due_back(try shelf.place_of(team)?.loan) }
 
 test "the nearest copy is sent, arrives by van, and goes back after a week" {
   var shelf = Shelf([:corrin, :eastholm])
@@ -31,14 +31,61 @@ test "a copy passes down the line on its days, though nobody looks" {
 test "a renewal runs from today, and is refused once a rival waits" {
   var shelf = Shelf([:corrin])
   shelf.request("owls", :corrin)
-  expect shelf.renew("owls") fails :not_in_hand
-
   shelf.advance_to(4)
   for _ in 0..3 { shelf.renew("owls") }
   expect due_of(shelf, "owls") == 11
 
   shelf.request("moths", :corrin)
   expect shelf.renew("owls") fails :rival_waiting
+  expect shelf.renew("moths") fails :not_in_hand
+}
+
+// The Owls are sent the only copy on day 1, and renew it. It arrives on day 6.
+fn renewed_on_van() -> Shelf {
+  Shelf([:alderwick]).after("owls", :request(:corrin)).after("owls", :renew)
+}
+
+test "a renewal on the van runs from the book's arrival, and is refused once a rival waits" {
+  var shelf = renewed_on_van()
+  expect due_of(shelf, "owls") == 13
+
+  shelf.request("moths", :corrin)
+  expect shelf.renew("owls") fails :rival_waiting
+}
+
+test "a rival waits no more than a week for a book that was renewed on the van" {
+  (asked, due) = each((1, 8), (3, 10), (5, 12), (6, 13), (12, 13))
+  var shelf = renewed_on_van().on(asked)
+  shelf.request("moths", :corrin)
+  expect due_of(shelf, "owls") == due and shelf.on(due - 1).is_in_hand("owls")
+
+  shelf.advance_to(due)
+  expect shelf.place_of("owls") is none and due_of(shelf, "moths") == due + 7
+}
+
+test "a rival who cancels no longer shortens a renewal" {
+  var shelf = renewed_on_van().on(2).after("moths", :request(:corrin)).on(4)
+  shelf.request("mice", :corrin)
+  expect due_of(shelf, "owls") == 9
+
+  shelf.advance_to(8)
+  shelf.leave("moths")
+  expect due_of(shelf, "owls") == 11
+
+  shelf.leave("mice")
+  expect due_of(shelf, "owls") == 13 and shelf.on(12).is_in_hand("owls")
+}
+
+test "nor does a rival who is sent another copy" {
+  var shelf = Shelf([:alderwick, :corrin])
+  for team in ["mice", "owls"] { shelf.request(team, :corrin) }
+  shelf.renew("owls")
+  shelf.advance_to(3)
+  shelf.request("moths", :corrin)
+  expect due_of(shelf, "owls") == 10
+
+  shelf.advance_to(12)
+  expect due_of(shelf, "moths") == 15 and due_of(shelf, "owls") == 13
 }
 
 test "a team that asks again goes behind its rival" {
