@@ -1,6 +1,7 @@
 // What the scenario tests share. They run the real server on a simulated network, disk and clock.
 import json
-import server/scenarios { Reply, TestClient, anonymous, as_user, stored_rows }
+import time
+import server/scenarios { Reply, TestClient, anonymous, as_user, day, move_clock, stored_rows }
 import ./catalog { Link }
 import ./main
 import ./small_server
@@ -74,6 +75,18 @@ pub fn Game.add_team(self, name: Str, branch: Str = "alderwick") -> Side {
   Side { id, client, hunt_path: @path }
 }
 
+pub fn Game.skip_to(self, today: Int) { move_clock(day * (today - @olga.get(@path).int_at("day"))) }
+
+// An edition whose only copy is at that branch.
+pub fn Game.only_copy_at(self, branch: Str) -> Int {
+  all = json.parse(@olga.get("{@path}/editions?limit=500").body)
+  for edition in all.at("editions").items() {
+    if edition.at("copies").decode<List<Text>>() == [branch] { return edition.at("id").int() }
+  }
+
+  panic("that branch has no edition to itself")
+}
+
 // Each row of the organizer's progress, as "Team ann: 2 searching".
 pub fn Game.progress(self) -> List<Text> {
   reply = @olga.get("{@path}/progress")
@@ -114,6 +127,42 @@ pub fn Side.read_page(self, edition: Int, page: Int) -> Reply {
 
 pub fn Side.borrow(self, edition: Int) -> Reply {
   @post("/loans", json.object().put("edition", edition).finish())
+}
+
+pub fn Side.renew(self, edition: Int) -> Reply { @post("/loans/{edition}/renewal", "") }
+
+// A loan with the days that it arrives and is due, as "in_transit from corrin, 4 to 8".
+fn Side.describe(self, loan: json.Node) -> Text {
+  status = loan.at("status").text()
+  if status == "waiting" { return status }
+
+  starts = time.parse(@get("").text_at("starts")) else panic("a hunt has a start")
+  [arrives, due] = ["arrives", "due"].map(name => {
+    elapsed = loan.at(name).parse_text(text => time.parse(text)) - starts
+    expect elapsed.ms() % day.ms() == 0
+    elapsed.ms() / day.ms() + 1
+  }) else panic("there are two")
+
+  "{status} from {loan.at("from").text()}, {arrives} to {due}"
+}
+
+// The team's loan of that edition, as its list shows it.
+pub fn Side.loan(self, edition: Int) -> Text? {
+  list = json.parse(@get("/loans").body)
+  for loan in list.at("loans").items() {
+    if loan.at("edition").int() == edition { return @describe(loan) }
+  }
+
+  none
+}
+
+// Renews a loan, which has to succeed, and returns what both the reply and the team's list show.
+pub fn Side.renewed(self, edition: Int) -> Text {
+  reply = @renew(edition)
+  expect reply.status() == 200 and reply.int_at("edition") == edition
+  shown = @describe(json.parse(reply.body).root())
+  expect @loan(edition) == shown
+  shown
 }
 
 pub fn Side.give_back(self, edition: Int) -> Reply {
