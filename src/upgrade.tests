@@ -1,12 +1,18 @@
-// Opens data that was saved before there were enquiries.
+// Opens data that earlier programs saved.
 //
-// The old program wrote old_store/ in a scene, on day 4 of a hunt with a small catalog. The Wrens
-// and the Owls had finished. The Doves had the first link's photocopy, and the second's book was on
-// its way. Don't write those files again with a later program.
-import server/scenarios { day, move_clock }
+// The one from before enquiries wrote old_store/ in a scene, on day 4 of a hunt with a small
+// catalog. The Wrens and the Owls had finished. The Doves had the first link's photocopy, and the
+// second's book was on its way.
+//
+// The one from before renewals on the van wrote old_loan_store/, on day 1. The Owls, at Corrin, had
+// borrowed the only copy of an edition from Alderwick.
+//
+// Don't write those files again with a later program.
+import server/scenarios { day, kill, move_clock, start }
 import ./scenes { Game, Side, log_in, secret_chain, with_data }
 
 const old_store = embed "old_store/"
+const old_loan_store = embed "old_loan_store/"
 
 // The old program's reply.
 const old_standings = `{"standings":[`
@@ -33,5 +39,21 @@ test "a stored hunt keeps its results, and gains enquiries, progress and credit"
     expect game.olga.post("{game.path}/solution", "").status() == 204
     expect doves.get("/standings").json_at("standings.2")
       == `{"rank":3,"team":"Team doves","requests":2,"wrong_chains":0,"enquiries":1,"links":2}`
+  })
+}
+
+test "a stored loan can be renewed on the van, and stays so after a restart" with scenarios {
+  with_data(old_loan_store, () => {
+    move_clock(day * 2 + 1s)  // The stored hunt began a moment after a scene does.
+    game = Game.current()
+    owls = Side { id: "", client: log_in("owls"), hunt_path: game.path }
+    book = game.only_copy_at("alderwick")
+    expect owls.get("").int_at("day") == 3
+    expect owls.loan(book) == "in_transit from alderwick, 6 to 8"
+    expect owls.renewed(book) == "in_transit from alderwick, 6 to 13"
+
+    kill()
+    start([])
+    expect owls.loan(book) == "in_transit from alderwick, 6 to 13" and owls.requests() == 1
   })
 }

@@ -1,0 +1,2 @@
+
+1096064058 15925 13 2 5069
