@@ -1,11 +1,13 @@
 #!/usr/bin/env python3
 """Runs a full hunt of 200 teams on the built server, kills it, and checks what it kept.
 
-One team borrows every book and uses up its requests. Each of the others joins the line for as
-many books as the first argument says. With 500, that's all of them, which takes most of a minute.
+One team borrows and renews every book, and uses up its requests. Each of the others joins the line
+for as many books as the first argument says. With 500, that's all of them, which takes most of a
+minute.
 """
 import sys
 from concurrent.futures import ThreadPoolExecutor
+from datetime import datetime, timedelta
 
 from served import PASSWORD, call, enter_team, print_slowest, start
 
@@ -15,6 +17,10 @@ BOOKS_PER_TEAM = int(sys.argv[1]) if len(sys.argv) > 1 else 5
 def borrow(token, books):
     for book in books:
         call(token, "POST", f"{hunt}/loans", {"edition": book["id"]}, 201)
+
+
+def time_between(earlier, later):
+    return datetime.fromisoformat(later.replace("Z", "+00:00")) - datetime.fromisoformat(earlier.replace("Z", "+00:00"))
 
 
 server = start()
@@ -27,6 +33,9 @@ try:
     books = call(hoarder, "GET", f"{hunt}/editions?limit=500&q=" + "e+" * 250)["editions"]
     assert call(hoarder, "GET", f"{hunt}/editions?limit=500&q=" + "e," * 250)["editions"] == books
     borrow(hoarder, books)
+    renewals = [f"{hunt}/loans/{book['id']}/renewal" for book in books]
+    for renewal in renewals:
+        call(hoarder, "POST", renewal)
     with ThreadPoolExecutor(8) as pool:
         list(pool.map(lambda rival: borrow(rival, books[:BOOKS_PER_TEAM]), rivals))
 
@@ -44,7 +53,14 @@ try:
     server.wait()
     server = start()
 
-    assert len(call(hoarder, "GET", f"{hunt}/loans")["loans"]) == len(books)
+    # A book is due a week after it arrives, or a week after the start if rivals have waited since then.
+    starts = call(hoarder, "GET", hunt)["starts"]
+    loans = call(hoarder, "GET", f"{hunt}/loans")["loans"]
+    assert len(loans) == len(books)
+    for at, loan in enumerate(loans):
+        assert time_between(starts if at < BOOKS_PER_TEAM else loan["arrives"], loan["due"]) == timedelta(days=7)
+    assert call(hoarder, "POST", renewals[0], status=409)["error"] == "rival_waiting"
+
     assert len(call(hoarder, "GET", f"{hunt}/photocopies")["photocopies"]) == len(pages) - 1
     assert call(hoarder, "POST", f"{hunt}/submissions", {"chain": pages[:100]}, 409)["error"] == "not_received"
     assert len(call(olga, "GET", f"{hunt}/teams")["teams"]) == 200
