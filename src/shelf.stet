@@ -32,7 +32,7 @@ pub type Shelf {
   claim every holder in @line {
     every rival in @line {
       if holder.loan is some(loan) and rival.loan is none {
-        loan.due_given(waiting_since(@line)) <= max(loan.sent, rival.since) + loan_days
+        @day < loan.due_given(waiting_since(@line)) <= max(loan.sent, rival.since) + loan_days
       }
     }
   }
@@ -42,6 +42,7 @@ pub type Shelf {
   claim every later in 0..@line.size {
     every earlier in 0..later {
       @line[earlier].team != @line[later].team
+        and @line[earlier].since <= @line[later].since
         and (@line[earlier].loan is not none or @line[later].loan is none)
     }
   }
@@ -55,12 +56,19 @@ pub type Shelf {
           and loan.due <= max(@day, loan.arrives) + loan_days
       }
   }
-  // A copy spends three days or more on the van, and reaches its team before it's due back.
+  // A copy spends three to five days on the van.
+  claim every place in @line {
+    if place.loan is some(loan) {
+      place.since + 3 <= loan.arrives <= loan.sent + 5
+        and (@day < loan.arrives or @readers.has(place.team))
+    }
+  }
+  // Whatever anyone does, a loan has the week from the day that it was sent. So it reaches its team
+  // before it's due back.
   // allow(slow-guard): as above
   claim every place in @line {
     if place.loan is some(loan) {
-      place.since + 3 <= loan.arrives < loan.due_given(waiting_since(@line))
-        and (@day < loan.arrives or @readers.has(place.team))
+      loan.sent <= @day and loan.sent + 7 <= loan.due_given(waiting_since(@line))
     }
   }
   // No copy sits idle while a team waits. So a free copy goes to the first who waits.
@@ -85,7 +93,15 @@ fn Loan.due_given(self, rival_since: Day?) -> Int {
 }
 
 // The day that a copy goes back, as the line stands.
-pub fn Shelf.due_back(self, loan: Loan) -> Int { loan.due_given(waiting_since(@line)) }
+pub fn Shelf.due_back(self, loan: Loan) -> Int {
+  // A loan is cut short only for a waiting rival, and by no more than that rival is owed.
+  claim result <= loan.due
+  claim result == loan.due or any rival in @line {
+    rival.loan is none and result == max(loan.sent, rival.since) + 7
+  }
+
+  loan.due_given(waiting_since(@line))
+}
 
 // Whether each of these places was there before, with the same loan if it had one.
 spec fn extends_no_loan(before: [Place], after: [Place]) -> Bool {
@@ -327,10 +343,19 @@ fn Shelf.request(edit self, team: Str, branch: Branch) {
     only_serves(old @line + [Place { team, branch, since: @day }], @line, @day)
   }
 
+  // It never takes a day from a team that already has the book in hand.
+  claim every was in old @line {
+    if was.loan is some(loan) and loan.arrives <= @day {
+      @due_back(loan) == (old self).due_back(loan)
+    }
+  }
+
   if @place_of(team) is not none { fail Refusal.already_requested }
 
   @line.push(Place { team, branch, since: @day })
   send_copies(edit @line, edit @free, @day)
+  prove waiting_since(@line) == waiting_since(old @line)
+    or (waiting_since(old @line) is none and waiting_since(@line) == @day)
 }
 
 // The new period starts today, or when the book arrives if it's still on the van. It doesn't start
@@ -346,6 +371,16 @@ fn Shelf.renew(edit self, team: Str) {
     } else {
       @line[at] == was
     }
+  }
+
+  // Nobody's book arrives on another day, can be read any earlier, or has to go back sooner.
+  claim every at, was in old @line {
+    @is_in_hand(was.team) == (old self).is_in_hand(was.team)
+      and if was.loan is some(before) {
+        @line[at].loan is some(after)
+          and after.arrives == before.arrives
+          and @due_back(after) >= (old self).due_back(before)
+      }
   }
 
   at = @line.find_where(place => place.team == team) else fail Refusal.not_requested
