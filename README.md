@@ -12,8 +12,8 @@ footnotes as the vans bring them.
 
 It listens on `HOST` and `PORT` (127.0.0.1:8080), and keeps its data in the folder `DATA` (data).
 The organizer's account is made at the first start. If it's closed or its password is lost, start
-again with a new `ORGANIZER_NAME`. Data from before there were enquiries opens as it is, but take a
-backup first if you may go back, since the older program refuses what this one saves.
+again with a new `ORGANIZER_NAME`. Data from earlier versions opens as it is, but take a backup first
+if you may go back, since an older program refuses what this one saves.
 
 This sets up a rehearsal with ten-second days:
 
@@ -53,6 +53,13 @@ has to have reached your team, alone or in its book.
   more for each stop on the ring Alderwick, Brayford, Corrin, Dunmere, Eastholm. Teams are served
   in the order that they asked. A copy goes back by itself seven days after it was sent, unless you
   renew it, which you can't while a rival waits.
+- **Renewing is free, and you needn't wait for the book.** A book in hand is then due seven days from
+  that day. One that's `in_transit` arrives as planned, and is due seven days after that, so renewing
+  it again on the way adds nothing. You can't renew while you're `waiting`, and if you cancel and ask
+  again you start afresh.
+- **A rival can shorten a renewal that you made on the van,** by asking for the book before it reaches
+  you. While they wait, it's due seven days after they asked, which is never sooner than if you hadn't
+  renewed. Your list of loans always shows the current `due`.
 - **The fewest points win.** It's 3 for each day up to the one you finish on, 1 for each photocopy
   or loan requested, 8 for each enquiry, and 10 for each wrong chain.
 
@@ -138,7 +145,12 @@ what can't happen, so it's the tests that show that the routes accept a fair req
 
 **Proved of a book's line** (src/shelf.stet)
 - No loan runs more than one loan period past the later of its sending and a waiting rival's
-  request. Only a renewal extends a loan, and it's refused while anyone waits.
+  request. Only a renewal lends a copy for longer, and it's refused while anyone waits.
+- Otherwise a team that has been sent a copy can renew it, for seven days from today or from its
+  arrival, whichever is later. That changes no book's arrival, puts none in hand, and makes none due
+  sooner.
+- A loan is cut short only for a waiting rival, by no more than that first rule needs, and never to
+  less than a week from its sending. A request takes nothing from a book that's already in hand.
 - A team has one place and joins at the back, and nobody behind a waiting team has a copy. A team
   loses its place only by leaving, or once the book has reached it and its loan has run out.
 - Copies are neither lost nor doubled, and none is idle while a team waits. If the edition has a
@@ -210,7 +222,9 @@ what can't happen, so it's the tests that show that the routes accept a fair req
 - Which refusal an enquiry gets, and that a rival's list doesn't show it.
 - The statuses and order of the progress, which are also compared with the teams' own lists through
   months of random play.
-- That a hunt which was stored before there were enquiries opens with the same results.
+- That a hunt which was stored before there were enquiries opens with the same results, and that an
+  older program's loan can be renewed on the van.
+- Which refusal a renewal gets, and that replies show the days that a book really arrives and is due.
 - That a team which finishes gives up its books.
 - The ranks' numbers, and finding the caller's team.
 - That the organizer can pick a trainee by any name that they could join under.
