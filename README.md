@@ -141,16 +141,18 @@ The rest are under `/hunts/:hunt`.
 ## How sure it is
 
 The proofs take the server library and its store on trust, including who is signed in. They say
-what can't happen, so it's the tests that show that the routes accept a fair request.
+what can't happen. It's only tested that a fair request is accepted, that the server acts on the very
+page or chain that was sent, and that its replies show the dates, answers and points that it worked
+out.
 
 **Proved of a book's line** (src/shelf.stet)
-- No loan runs more than one loan period past the later of its sending and a waiting rival's
-  request. Only a renewal lends a copy for longer, and it's refused while anyone waits.
-- Otherwise a team that has been sent a copy can renew it, for seven days from today or from its
-  arrival, whichever is later. That changes no book's arrival, puts none in hand, and makes none due
-  sooner.
-- A loan is cut short only for a waiting rival, by no more than that first rule needs, and never to
-  less than a week from its sending. A request takes nothing from a book that's already in hand.
+- While a rival waits, a copy goes back within seven days of their request, or of being sent if
+  that's later, and can't be renewed.
+- If nobody waits, a team that has been sent a copy can renew it, for seven days from today or from
+  its arrival, whichever is later. That changes no book's arrival, puts none in hand, and makes none
+  due sooner.
+- A loan is cut short only to keep a rival's wait within those seven days, and always has the week
+  from when it was sent. Asking for a book doesn't shorten the loan of a copy that has arrived.
 - A team has one place and joins at the back, and nobody behind a waiting team has a copy. A team
   loses its place only by leaving, or once the book has reached it and its loan has run out.
 - Copies are neither lost nor doubled, and none is idle while a team waits. If the edition has a
@@ -159,35 +161,33 @@ what can't happen, so it's the tests that show that the routes accept a fair req
   days, are only tested.
 
 **Proved of every route, and checked again at each save** (src/rules.stet)
-- A line changes only by one request, renewal or return of the caller's own team, today. Its first
-  state has the catalog's copies.
+- Apart from the days passing, a book's line changes only when a team requests, renews or returns it
+  for itself. That the line starts with the copies that the catalog lists is only tested.
 - A team's count of requests goes up by one for each photocopy and each new place in line, and
   changes in no other way. A photocopy arrives two days after it's requested, and never changes.
-  That it's of the page that was asked for is only tested.
 - A team finishes only once every page of the hunt's own chain has reached it, and its finish counts
-  for that day. Its result is then final, and a wrong chain is never forgiven.
-- Of two teams with equal points, the first to finish is ahead, whatever the clock does. Turning
-  that order into ranks is only tested.
+  for that day. Its result is then final.
+- A team's count of wrong chains never goes down. That every wrong chain is counted is only tested.
+- Of two teams with equal points, the first to finish is ahead, whatever the clock does.
 - A team's count of enquiries goes up by one for each that's saved for it, and changes in no other
   way. An enquiry is the caller's own team's, is dated today and before day 30, cites only pages
-  whose photocopy or book has reached the team, and never changes. That it's the chain that was
-  sent is only tested.
+  whose photocopy or book has reached the team, and never changes.
 - A catalog never changes, and the day that a hunt has saved never goes back or ahead of the clock.
 - Only an organizer adds hunts, teams and players, and only a team's own players change its score.
 
 **Proved of judging and reading** (src/desk.stet, src/secrecy.stet)
-- A finish comes only from judging at the desk, which accepts a chain if and only if it has the
-  hunt's own editions and pages, in order. That the route passes on the chain that was sent is only
-  tested.
-- A route can reach a stored catalog only through the desk, and none of the desk's replies or
-  refusals depends on more than this:
-  - the editions' records, for a search or anything else
+- A team finishes only by having a chain judged right. A chain that isn't refused is judged right
+  exactly when it has the hunt's own editions and pages, in order.
+- Routes can read a hunt's books only through one module, the desk. Its replies and refusals give
+  away nothing but:
+  - the catalog's public records
   - the clue, while the hunt runs
   - a page whose photocopy has arrived, and the pages and index of a book that's in hand
   - whether a whole chain is right, if the submission isn't refused
-  - once the team's own enquiry is answered, the day after it was made, which link the clue cites,
-    and which is cited by each page of the hunt's chain that the enquiry has
-  - all of it, once the hunt has been saved as over
+  - from the day after the team's own enquiry, the chain's first link, and the link that follows
+    each page of the chain that it asked about
+  - everything, once the solution is published. That can't be before the clock says that the hunt is
+    over, but it's only tested that it waits for the organizer
 
   The exception is the progress that's shown to an organizer who isn't on a team in the hunt. That it
   names no edition or page is only tested.
@@ -199,9 +199,10 @@ what can't happen, so it's the tests that show that the routes accept a fair req
 **Proved of answers and points** (src/librarian.stet, src/scoring.stet, src/desk.stet)
 - An answer's `right` is how many links match before any differs, and its `next` is the chain's link
   after those, if there is one. Its citation, and that it does arrive, are only tested.
-- A finisher's points are 3 a day, 1 a request, 8 an enquiry and 10 a wrong chain.
-- In the order that ranks come from, finishers are ahead of everyone else, and links don't reorder
-  them. The others go by more links, and then by fewer points spent.
+- A finisher's points are 3 a day, 1 a request, 8 an enquiry and 10 a wrong chain. That the finisher
+  with fewer points is ahead is only tested.
+- Finishers are ahead of everyone else, and links don't reorder them. Once links are shown, the others
+  go by more links, and then by fewer points spent. Turning that order into ranks is only tested.
 - A team's count of links stops at the first that hasn't reached it. That it's given the right day
   and the right books' lines is only tested.
 
@@ -224,9 +225,9 @@ what can't happen, so it's the tests that show that the routes accept a fair req
   months of random play.
 - That a hunt which was stored before there were enquiries opens with the same results, and that an
   older program's loan can be renewed on the van.
-- Which refusal a renewal gets, and that replies show the days that a book really arrives and is due.
+- Which refusal a renewal gets.
 - That a team which finishes gives up its books.
-- The ranks' numbers, and finding the caller's team.
+- Finding the caller's team.
 - That the organizer can pick a trainee by any name that they could join under.
 - That a rival's requests stay hidden, apart from their count and what a team can tell by asking for
   the same book.
