@@ -43,3 +43,44 @@ Each of these is as NOTES.md or README.md has it, but could hurt a player.
 README.md also says that a repeated `Idempotency-Key` gets its first reply again. Once a member has
 been taken off any team, even in another hunt, their earlier keys get 409 `already_done` instead.
 Nothing is done or charged twice, and it looks deliberate, so it isn't counted as a bug.
+
+## 2027-01-09, at 19a1d1e
+
+**No bug was found.** This review looked where the one above didn't.
+
+### What was tried, on the built server
+
+- **A clock that jumps.** 36 hunts with real-length days, three at a time with the same players, while
+  the server's own clock jumped back, ahead and past the end, with kills between. Refusals, loans,
+  answers, progress, 91 finishes and the final ranks all matched a separate model of the rules.
+- **Races as the days turn.** 24 callers for eight teams made 70,000 calls over three books, with
+  one-second days. The server was killed or stopped eight times under them, and they retried with
+  their keys. Each team's counts equaled its accepted requests, enquiries and wrong chains.
+- **What the books print.** In eight catalogs, each of 5,564 footnotes, on the chain or off it, led by
+  README.md's advice to just one older page, with at most ten to try. In one catalog, all 98,475
+  pages agreed with the indexes.
+- **A disk that refuses writes, and a data folder replaced or removed while in use.** Writes got 507
+  or 503, and none was acknowledged and then lost.
+- **Going back to three older releases, and forward again.** Each starts unless the data has an
+  enquiry or a renewal on the van that it can't hold, and then refuses and leaves the data whole.
+- Sessions and keys as they expire, three pages of hunts made across a clock change, a team's id
+  under another hunt, and a restart with a closed account's or a trainee's name as `ORGANIZER_NAME`.
+
+Still not tried: working out a chain from the catalog's seed.
+
+### For the owner to decide
+
+These are besides the five above. NOTES.md allows the first four, but each could hurt a player.
+
+1. **One move under a wrong clock can ruin a hunt for every team.** On day 1 the clock jumped 28 days,
+   one team requested a page, and the clock was put right. The hunt stayed on day 29, with four weeks
+   to wait and no time left to finish. A rival's book had come and gone unread. No route undoes it.
+2. **A team that only reads under a wrong clock keeps what it learned.** With the clock two days
+   ahead, a team read its photocopy and its librarian's answer. Once the clock was right it was day 1
+   again, and the team could request its next page two days early, which is worth 6 points.
+3. **A trainee's name can be imitated.** `ann` and `аnn`, with a Cyrillic `а`, can both join, and look
+   the same in a team's list. An organizer who pastes the wrong one lets a stranger play for the team.
+4. **The only organizer can close their account before publishing.** Restarting with the same settings
+   doesn't bring it back, and only the log says why. It takes a new `ORGANIZER_NAME` to publish.
+5. **A team that was entered by mistake stays as it is.** No route corrects its name or branch, or
+   removes it from the standings. A team can even be entered after the solution is published.
