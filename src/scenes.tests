@@ -20,6 +20,19 @@ pub fn log_in(name: Str) -> TestClient { enter("/login", name) }
 
 pub fn organizer() -> TestClient { log_in("olga") }
 
+// The settings that name an organizer.
+pub fn naming(name: Str) -> List<Text> {
+  ["ORGANIZER_NAME={name}", "ORGANIZER_PASSWORD={name} password"]
+}
+
+// Whether the server lets them use an organizer's route. They're then told that there's no such
+// hunt.
+pub fn is_organizer(client: TestClient) -> Bool {
+  status = client.get("/hunts/nothing/teams").status()
+  expect status is 403 | 404
+  status == 404
+}
+
 // A hunt that has begun.
 pub data Game { olga: TestClient, path: Text }
 
@@ -38,11 +51,11 @@ pub fn with_small_hunt(scene: fn()) {
   scenarios.run(small_server.main, settings: olga_settings, () => after_first_hunt(scene))
 }
 
-// A server whose data folder starts with these files.
-pub fn with_data(files: [(Str, [u8])], scene: fn()) {
+// A server whose data folder starts with these files. The settings are for its first start.
+pub fn with_data(files: [(Str, [u8])], settings: [Text] = [], scene: fn()) {
   scenarios.run(main.main, autostart: false, settings: olga_settings, () => {
     for (name, bytes) in files { scenarios.write_file("data/{name}", bytes) }
-    scenarios.start([])
+    scenarios.start(settings)
     scene()
   })
 }

@@ -7,12 +7,17 @@
 // The one from before renewals on the van wrote old_loan_store/, on day 1. The Owls, at Corrin, had
 // borrowed the only copy of an edition from Alderwick.
 //
+// The one that let a replaced organizer stay wrote old_faults_store/, on day 1, with Olga and Otto
+// both organizers. The hunt and the Owls have a newline in their names. The Owls and the Larks had
+// renewed an edition's two copies on the van, and the Wrens, at Alderwick, were waiting for one.
+//
 // Don't write those files again with a later program.
 import server/scenarios { day, kill, move_clock, start }
-import ./scenes { Game, Side, log_in, secret_chain, with_data }
+import ./scenes { Game, Side, is_organizer, log_in, naming, secret_chain, with_data }
 
 const old_store = embed "old_store/"
 const old_loan_store = embed "old_loan_store/"
+const old_faults_store = embed "old_faults_store/"
 
 // The old program's reply.
 const old_standings = `{"standings":[`
@@ -55,5 +60,12 @@ test "a stored loan can be renewed on the van, and stays so after a restart" wit
     kill()
     start([])
     expect owls.loan(book) == "in_transit from alderwick, 6 to 13" and owls.requests() == 1
+  })
+}
+
+test "of two stored organizers, only the one that a start names is left" with scenarios {
+  (name, left) = each(("otto", (false, true)), ("olga", (true, false)), ("owls", (true, true)))
+  with_data(old_faults_store, naming(name), () => {
+    expect (is_organizer(log_in("olga")), is_organizer(log_in("otto"))) == left
   })
 }
