@@ -1,5 +1,5 @@
-import server/scenarios { TestClient, day, move_clock, start }
-import ./scenes { Game, Side, is_organizer, log_in, naming, sign_up, with_small_hunt }
+import server/scenarios { TestClient, anonymous, day, move_clock, served_routes, start }
+import ./scenes { Game, Side, is_organizer, log_in, naming, sign_up, with_server, with_small_hunt }
 
 with scenarios
 
@@ -44,5 +44,93 @@ test "a start that names no organizer changes nobody's role" {
       start(settings)
       expect [olga, ann, otto].map(client => is_organizer(client)) == [false, false, true]
     }
+  })
+}
+
+test "on every route, a replaced organizer gets what a trainee does" {
+  with_small_hunt(() => {
+    game = Game.current()
+    (team, trainee) = (game.add_team("ann"), sign_up("bo"))
+    start(naming("otto"))
+    routes = served_routes().filter(((_, pattern)) => pattern.starts_with("/hunts"))
+    expect routes.size >= 20
+    for (method, pattern) in routes {
+      path = pattern
+        .replace("/hunts/:hunt", game.path)
+        .replace(":team", team.id)
+        .replace(":name", "ann")
+        .replace(":edition", "1")
+        .replace(":page", "10")
+      (hers, theirs) = (game.olga.call(method, path, ""), trainee.call(method, path, ""))
+      expect (hers.status(), hers.body) == (theirs.status(), theirs.body)
+    }
+  })
+}
+
+table Person | login: Str {
+  olga       | "olga"
+  otto       | "otto"
+  ann        | "ann@library.org"
+}
+
+type Step =
+  | start_as(Person)
+  | start_in_capitals(Person)
+  | start_with_short_password(Person)
+  | start_unnamed
+  | join(Person)
+  | close(Person)
+
+type Steps = List<Step> where it.size <= 12
+
+fn start_with(name: Str, password: Str) {
+  start(["ORGANIZER_NAME={name}", "ORGANIZER_PASSWORD={password}"])
+}
+
+test "whatever the starts and the accounts, the only organizer is the last that a start named" (
+  steps: Steps,
+) {
+  set_time_limit(120s)
+  with_server(() => {
+    // Each member keeps their first session throughout.
+    var sessions = Map.of_pairs([(Person.olga, log_in("olga"))])
+    var in_charge: Person? = :olga, once_in_charge = Set.of([Person.olga])
+    for step in steps {
+      match step {
+        :start_as(who) | :start_in_capitals(who) => {
+          name = if step is :start_as(_) { copy who.login } else { who.login.upper_ascii() }
+          start_with(name, "{who.login} password")
+          if not sessions.has(who) and not once_in_charge.has(who) {
+            sessions[who] = log_in(who.login)
+            in_charge = who
+            once_in_charge.add(who)
+          }
+        }
+        :start_with_short_password(who) => start_with(who.login, "short")
+        :start_unnamed => start_with("", "a long password")
+        :join(who) => if not sessions.has(who) { sessions[who] = sign_up(who.login) }
+        :close(who) => if sessions.swap_remove(who) is some(client) {
+          expect client.delete("/me").status() == 204
+          if in_charge == who { in_charge = none }
+        }
+      }
+
+      for who, client in sessions { expect is_organizer(client) == (in_charge == who) }
+    }
+  })
+}
+
+test "whatever fails as an organizer is replaced, the server then has just one" {
+  set_time_limit(120s)
+  with_server(() => {
+    olga = log_in("olga")
+    simulate(() => start(naming("otto")))
+    start(naming(""))
+
+    // A failing disk may have kept Otto's account from being made.
+    has_account =
+      anonymous().post("/login", "name=otto&password=otto+password", :form).status() == 200
+    expect is_organizer(olga) == not has_account
+    expect not has_account or is_organizer(log_in("otto"))
   })
 }
