@@ -7,6 +7,10 @@
   asks on day 3 waiting for ten days. So here it's due on day 10, for as long as that rival waits.
   This is the one case in which a book doesn't get the seven days from its arrival that were asked
   for. To allow them, rule 3 would have to let a rival wait for up to twelve.
+- **Should a start refuse the name of a trainee who has closed their account?** Closing an account
+  frees its name, and no record of a trainee's is kept. So that name counts as new: the start makes
+  an account with `ORGANIZER_PASSWORD`, and replaces the organizer. An account that any start
+  has named, as every organizer's has been, is remembered, and changes nobody's role once it's closed.
 
 ## What must always hold
 
@@ -30,6 +34,8 @@
 10. A team pays once for each enquiry, and never for a refused one or a rival's.
 11. Renewing never changes when a book arrives, and nobody reads it before then.
 12. Renewing is free, and never makes a book due sooner.
+13. A replaced organizer can do nothing that a trainee can't, and no start takes the role from the
+    only organizer.
 
 ## Other rules
 
@@ -82,3 +88,4 @@
 - An organizer is trusted not to use the progress to help a team, and gets `playing` only while on
   one.
 - An organizer may close their account, even if they're the only one.
+- The server doesn't start if it has an organizer to replace and can't save that.

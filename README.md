@@ -11,9 +11,15 @@ footnotes as the vans bring them.
     ORGANIZER_NAME=olga ORGANIZER_PASSWORD='a long password' tmp/main
 
 It listens on `HOST` and `PORT` (127.0.0.1:8080), and keeps its data in the folder `DATA` (data).
-The organizer's account is made at the first start. If it's closed or its password is lost, start
-again with a new `ORGANIZER_NAME`. Data from earlier versions opens as it is, but take a backup first
-if you may go back, since an older program refuses what this one saves.
+Data from earlier versions opens as it is, but take a backup first if you may go back, since an older
+program may refuse what this one saves.
+
+The organizer's account is made at the first start. To replace the organizer, or if their account is
+closed or their password is lost or stolen, start again with a new `ORGANIZER_NAME`. After a start
+that names an organizer, new or existing, that's the only one. Any other becomes an ordinary member
+for good, even in sessions that are open, and keeps their account and their places on teams. Nobody's
+role changes if a start has no name, names an ordinary member or a former organizer's closed account,
+or can't make the new account, as when its password is too short. So log in to check that it worked.
 
 This sets up a rehearsal with ten-second days:
 
@@ -228,6 +234,8 @@ out.
 - Which refusal a renewal gets.
 - That a team which finishes gives up its books.
 - Finding the caller's team.
+- That a start leaves just the organizer whom it names, and that a replaced one is treated as a
+  trainee on every route of a hunt.
 - That the organizer can pick a trainee by any name that they could join under.
 - That a rival's requests stay hidden, apart from their count and what a team can tell by asking for
   the same book.

@@ -14,6 +14,7 @@ import ./enquiries
 import ./hunts
 import ./invention
 import ./loans
+import ./organizers
 import ./photocopies
 import ./printing
 import ./progress
@@ -66,7 +67,7 @@ pub fn serve(setup: hunts.Setup) {
   // Check the settings first, since opening the data may upgrade it, and that can't be undone.
   http_config.validate(host)
   with saved_state.Store = database.open(), settings.Given = settings.give(setup) {
-    members.add_admin_from_env("ORGANIZER_NAME", "ORGANIZER_PASSWORD", database, organizer_role)
+    organizers.appoint()
     cores.each(config.core_count(port), _ => {
       http.serve(
         host,

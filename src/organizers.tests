@@ -1,4 +1,6 @@
-import server/scenarios { TestClient, anonymous, day, move_clock, served_routes, start }
+import server/scenarios {
+  TestClient, anonymous, checkpoint, day, kill, move_clock, served_routes, set_disk_fault, start,
+}
 import ./scenes { Game, Side, is_organizer, log_in, naming, sign_up, with_server, with_small_hunt }
 
 with scenarios
@@ -94,19 +96,33 @@ test "whatever the starts and the accounts, the only organizer is the last that 
   with_server(() => {
     // Each member keeps their first session throughout.
     var sessions = Map.of_pairs([(Person.olga, log_in("olga"))])
-    var in_charge: Person? = :olga, once_in_charge = Set.of([Person.olga])
+    var in_charge: Person? = :olga
+
+    // Once a start has named an account, no later one makes an organizer under that name.
+    var spent = Set.of([Person.olga])
     for step in steps {
       match step {
         :start_as(who) | :start_in_capitals(who) => {
           name = if step is :start_as(_) { copy who.login } else { who.login.upper_ascii() }
           start_with(name, "{who.login} password")
-          if not sessions.has(who) and not once_in_charge.has(who) {
+          if not sessions.has(who) and not spent.has(who) {
             sessions[who] = log_in(who.login)
             in_charge = who
-            once_in_charge.add(who)
+          }
+
+          spent.add(who)
+        }
+        :start_with_short_password(who) => {
+          since = checkpoint()
+          start_with(who.login, "short")
+          if sessions.has(who) { spent.add(who) }
+
+          // A server with no accounts at all refuses to run without its new organizer.
+          if sessions.is_empty() and not spent.has(who) {
+            expect since.exit_codes() == [0, 2]
+            start(naming(""))
           }
         }
-        :start_with_short_password(who) => start_with(who.login, "short")
         :start_unnamed => start_with("", "a long password")
         :join(who) => if not sessions.has(who) { sessions[who] = sign_up(who.login) }
         :close(who) => if sessions.swap_remove(who) is some(client) {
@@ -120,6 +136,10 @@ test "whatever the starts and the accounts, the only organizer is the last that 
   })
 }
 
+fn has_account(name: Str) -> Bool {
+  anonymous().post("/login", "name={name}&password={name}+password", :form).status() == 200
+}
+
 test "whatever fails as an organizer is replaced, the server then has just one" {
   set_time_limit(120s)
   with_server(() => {
@@ -128,9 +148,29 @@ test "whatever fails as an organizer is replaced, the server then has just one" 
     start(naming(""))
 
     // A failing disk may have kept Otto's account from being made.
-    has_account =
-      anonymous().post("/login", "name=otto&password=otto+password", :form).status() == 200
-    expect is_organizer(olga) == not has_account
-    expect not has_account or is_organizer(log_in("otto"))
+    expect is_organizer(olga) == not has_account("otto")
+    expect is_organizer(olga) or is_organizer(log_in("otto"))
+  })
+}
+
+test "a start that has nobody to replace works on a full disk" {
+  with_server(() => {
+    olga = log_in("olga")
+    kill()
+    set_disk_fault(:full, optional: true)
+    start([])
+    expect is_organizer(olga)
+  })
+}
+
+test "a closed account that a start has named is never made again" {
+  with_server(() => {
+    (olga, name) = (log_in("olga"), each("ann", "otto"))
+    _ = sign_up("ann")
+    start(naming(name))
+    expect log_in(name).delete("/me").status() == 204
+
+    start(naming(name))
+    expect not has_account(name) and is_organizer(olga) == (name == "ann")
   })
 }
