@@ -5,13 +5,14 @@ import ./scenes { Game, Side, is_organizer, log_in, naming, sign_up, with_server
 
 with scenarios
 
-// The status of each of an organizer's jobs in the team's hunt.
-fn try_organizing(client: TestClient, team: Side) -> List<Int> {
+// The status of each of an organizer's jobs in those teams' hunt. The idle one is removed.
+fn try_organizing(client: TestClient, team: Side, idle: Side) -> List<Int> {
   place = "{team.hunt_path}/teams/{team.id}/players/ann"
   [
     client.post("/hunts", `{"name":"April"}`).status(),
     client.post("{team.hunt_path}/teams", `{"name":"Larks","branch":"corrin"}`).status(),
     client.get("{team.hunt_path}/teams").status(),
+    client.delete("{team.hunt_path}/teams/{idle.id}").status(),
     client.delete(place).status(),
     client.put(place, "").status(),
     client.get("{team.hunt_path}/progress").status(),
@@ -22,17 +23,17 @@ fn try_organizing(client: TestClient, team: Side) -> List<Int> {
 test "a replaced organizer is an ordinary member, who keeps her place on a team" {
   with_small_hunt(() => {
     game = Game.current()
-    owls = game.add_team("ann")
+    (owls, idle) = (game.add_team("ann"), game.add_team("bo"))
     expect game.olga.put("{game.path}/teams/{owls.id}/players/olga", "").status() == 204
 
     start(naming("otto"))
     for page, olga in [game.olga, log_in("olga")] {
-      expect try_organizing(olga, owls).all(status => status == 403)
+      expect try_organizing(olga, owls, idle).all(status => status == 403)
       expect Side { ..owls, client: olga }.request_page(1, page + 1).status() == 201
     }
 
     move_clock(day * 30)
-    expect try_organizing(log_in("otto"), owls) == [201, 201, 200, 204, 204, 200, 204]
+    expect try_organizing(log_in("otto"), owls, idle) == [201, 201, 200, 204, 204, 204, 200, 204]
   })
 }
 

@@ -88,6 +88,8 @@ pub fn Game.add_team(self, name: Str, branch: Str = "alderwick") -> Side {
   Side { id, client, hunt_path: @path }
 }
 
+pub fn Game.remove_team(self, id: Str) -> Reply { @olga.delete("{@path}/teams/{id}") }
+
 pub fn Game.skip_to(self, today: Int) { move_clock(day * (today - @olga.get(@path).int_at("day"))) }
 
 // An edition whose only copy is at that branch.

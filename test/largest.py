@@ -27,8 +27,15 @@ server = start()
 try:
     olga = call(None, "POST", "/login", {"name": "olga", "password": PASSWORD})["token"]
     hunt = "/hunts/" + call(olga, "POST", "/hunts", {"name": "March"}, 201)["id"]
-    hoarder, *rivals = [enter_team(olga, hunt, number) for number in range(200)]
-    call(olga, "POST", f"{hunt}/teams", {"name": "Late", "branch": "corrin"}, 409)
+    hoarder, *rivals = [enter_team(olga, hunt, number) for number in range(199)]
+
+    # Removing one of 200 teams makes room for one.
+    late = {"name": "Late", "branch": "corrin"}
+    mistake = call(olga, "POST", f"{hunt}/teams", {"name": "Mistake", "branch": "corrin"}, 201)
+    call(olga, "POST", f"{hunt}/teams", late, 409)
+    call(olga, "DELETE", f"{hunt}/teams/{mistake['id']}", status=204)
+    rivals.append(enter_team(olga, hunt, 199))
+    call(olga, "POST", f"{hunt}/teams", late, 409)
 
     books = call(hoarder, "GET", f"{hunt}/editions?limit=500&q=" + "e+" * 250)["editions"]
     assert call(hoarder, "GET", f"{hunt}/editions?limit=500&q=" + "e," * 250)["editions"] == books
@@ -63,6 +70,8 @@ try:
 
     assert len(call(hoarder, "GET", f"{hunt}/photocopies")["photocopies"]) == len(pages) - 1
     assert call(hoarder, "POST", f"{hunt}/submissions", {"chain": pages[:100]}, 409)["error"] == "not_received"
+    busiest = call(hoarder, "GET", f"{hunt}/team")["id"]
+    assert call(olga, "DELETE", f"{hunt}/teams/{busiest}", status=409)["error"] == "has_played"
     assert len(call(olga, "GET", f"{hunt}/teams")["teams"]) == 200
     standings = call(olga, "GET", f"{hunt}/standings")["standings"]
     assert sum(team["requests"] for team in standings) == 2000 + 199 * len(books[:BOOKS_PER_TEAM])
