@@ -1,7 +1,8 @@
 // Removing a team that was entered by mistake.
+import json
 import tasks
 import server/scenarios { day, kill, move_clock, start, stored_rows }
-import ./scenes { Game, log_in, sign_up, with_small_hunt }
+import ./scenes { Game, Side, log_in, secret_chain, sign_up, with_small_hunt }
 
 with scenarios
 
@@ -102,5 +103,78 @@ test "when a removal and the team's first move come at once, just one is accepte
 
     expect statuses == [204, 403] or statuses == [409, 201]
     expect stored_rows("teams").is_empty() == (statuses[0] == 204)
+  })
+}
+
+type Name = owls | larks | wrens | crows
+type Move = page | missing_page | borrow | renew | give_back | enquire | submit | be_removed | wait
+
+// There are too few for the hunt to end among them.
+type Steps = List<(Name, Move)> where it.size <= 29
+
+// The other teams' rows of the standings, in order, and their loans.
+fn rivals_of(name: Name, teams: Map<Name, Side>, game: Game) -> List<Text> {
+  standings = json.parse(game.olga.get("{game.path}/standings").body)
+  var seen = List<Text>()
+  for row in standings.at("standings").items() {
+    if row.at("team").text() != "Team {name}" { seen.push("{row.json()}") }
+  }
+
+  for rival, team in teams {
+    if rival != name { seen.push(team.get("/loans").body) }
+  }
+
+  seen
+}
+
+// Tries to remove a team, and keeps `teams` as those that are left.
+fn check_removal(game: Game, edit teams: Map<Name, Side>, name: Name, has_played: Bool) {
+  before = rivals_of(name, teams, game)
+  team = teams.get(name) else panic("it has been removed")
+  expect game.remove_team(team.id).status() == if has_played { 409 } else { 204 }
+  expect rivals_of(name, teams, game) == before
+
+  if not has_played { _ = teams.swap_remove(name) }
+  for list in lists(game) {
+    expect Name.all.all(it => list.contains("Team {it}") == teams.has(it))
+  }
+}
+
+test "whatever teams do, just those that haven't played can be removed, at no cost to the rest" (
+  steps: Steps,
+) {
+  set_time_limit(120s)
+  with_small_hunt(() => {
+    (game, link) = (Game.current(), secret_chain()[0])
+    var teams = Map<Name, Side>(), played = Set<Name>()
+    for name in Name.all { teams[name] = game.add_team(name.name) }
+    for (name, move) in steps {
+      team = teams.get(name) else continue
+      reply = match move {
+        :page => team.request_page(link.edition, link.page)
+        :missing_page => team.request_page(link.edition, 9_999)
+        :borrow => team.borrow(link.edition)
+        :renew => team.renew(link.edition)
+        :give_back => team.give_back(link.edition)
+        :enquire => team.enquire([])
+        :submit => team.submit([link])
+        :be_removed => {
+          check_removal(game, edit teams, name, played.has(name))
+          continue
+        }
+        :wait => {
+          move_clock(day)
+          continue
+        }
+      }
+
+      if reply.status() == 201 { played.add(name) }
+    }
+
+    // Only now are the unfinished teams ranked. The organizer's first session has run out.
+    move_clock(day * 30)
+    ended = Game.current()
+    expect ended.olga.post("{ended.path}/solution", "").status() == 204
+    for name in teams.keys() { check_removal(ended, edit teams, name, played.has(name)) }
   })
 }

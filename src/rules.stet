@@ -38,12 +38,34 @@ pub State is saved_state.Stored {
       tx.keeps_rule("a catalog is saved with its hunt, and never changes", catalogs_are_fixed)
     proved require kept_catalogs_are_fixed
 
-    teams_stay = teams.all_changes(before.teams, (_, was, now) => {
-      now is not none and (was is not none or is_organizer)
+    organizer_picks_teams = teams.all_changes(before.teams, (_, was, now) => {
+      is_organizer or (was is not none and now is not none)
     })
 
-    kept_teams_stay = tx.keeps_rule("an organizer adds a team, and it's never removed", teams_stay)
-    proved require kept_teams_stay
+    kept_organizer_picks_teams =
+      tx.keeps_rule("only an organizer adds or removes a team", organizer_picks_teams)
+    proved require kept_organizer_picks_teams
+
+    played_teams_stay = teams.all_changes(before.teams, ((hunt_id, team_id), _, now) => {
+      now is not none
+        or (before.requests_of(hunt_id, team_id) == 0
+          and before.enquiries_of(hunt_id, team_id) == 0)
+    })
+
+    kept_played_teams_stay =
+      tx.keeps_rule("a team that has made a request or an enquiry stays", played_teams_stay)
+    proved require kept_played_teams_stay
+
+    no_player_is_stranded = teams.all_changes(before.teams, ((_, team_id), _, now) => {
+      now is not none or players.count_by(it => it.team, team_id) == 0
+    })
+      and players.all_changes(before.players, ((_, hunt_id), _, now) => {
+        team_id = now else return true
+        teams.has((hunt_id, team_id))
+      })
+
+    kept_no_player_is_stranded = tx.keeps_rule("a player's team exists", no_player_is_stranded)
+    proved require kept_no_player_is_stranded
 
     organizer_picks_players = players.all_changes(before.players, ((member_id, _), _, team_id) => {
       is_organizer or (team_id is none and member_id == tx.user_id)
@@ -53,8 +75,8 @@ pub State is saved_state.Stored {
       tx.keeps_rule("only an organizer picks a team's players", organizer_picks_players)
     proved require kept_organizer_picks_players
 
-    only_own_team = teams.all_changes(before.teams, ((hunt_id, team_id), was, _) => {
-      was is none or before.players.get((tx.user_id, hunt_id)) == team_id
+    only_own_team = teams.all_changes(before.teams, ((hunt_id, team_id), was, now) => {
+      was is none or now is none or before.players.get((tx.user_id, hunt_id)) == team_id
     })
 
     kept_only_own_team = tx.keeps_rule("only its own players change a team's score", only_own_team)

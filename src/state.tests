@@ -100,12 +100,33 @@ test "a catalog is saved with its hunt, and never changes" {
     == "a catalog is saved with its hunt, and never changes"
 }
 
-test "an organizer adds a team, and it's never removed" {
-  rule = "an organizer adds a team, and it's never removed"
+// Removes the Moths, and Bo's place with them.
+fn remove_moths(edit state: State) {
+  state.teams.remove(("march", "moths"))
+  state.players.remove(("bo", "march"))
+}
+
+test "only an organizer adds or removes a team" {
+  rule = "only an organizer adds or removes a team"
   mice = team_named("Mice")
   expect broken_by("olga", state => state.teams.insert(("march", "mice"), mice)) is none
   expect broken_by("ann", state => state.teams.insert(("march", "mice"), mice)) == rule
-  expect broken_by("olga", state => state.teams.remove(("march", "owls"))) == rule
+  expect broken_by("olga", state => remove_moths(edit state)) is none
+  expect broken_by(each("ann", "bo"), state => remove_moths(edit state)) == rule
+}
+
+test "a team that has made a request or an enquiry stays" {
+  var before = small_game()
+  if each(true, false) { order_page(edit before, "moths") } else { enquire(edit before, "moths") }
+  expect broken_by("olga", state => remove_moths(edit state), before)
+    == "a team that has made a request or an enquiry stays"
+}
+
+test "a player's team exists" {
+  rule = "a player's team exists"
+  expect broken_by("olga", state => state.teams.remove(("march", "moths"))) == rule
+  expect broken_by("olga", state => state.players.put(("cy", "march"), "mice")) == rule
+  expect broken_by("olga", state => state.players.put(("cy", "april"), "owls")) == rule
 }
 
 test "only an organizer picks a team's players" {
