@@ -36,6 +36,8 @@
 12. Renewing is free, and never makes a book due sooner.
 13. A replaced organizer can do nothing that a trainee can't, and no start takes the role from the
     only organizer.
+14. A team that has made a request or an enquiry is never removed, and removing another changes
+    nobody's points, rank or loans.
 
 ## Other rules
 
@@ -43,7 +45,8 @@
 - The loan period is for each team, so behind several rivals a team can wait several periods. Single
   pages never wait for a loan, and every hunt can be finished with pages alone.
 - A day costs 3 points, a request 1, an enquiry 8, and a wrong chain 10.
-- Organizers make the teams, and trainees can't.
+- The organizer makes the teams, and trainees can't. A team can't be edited, so one that's wrong is
+  removed and entered again. A refused request or enquiry doesn't stop its removal.
 - A hunt's days count from its start, so everything due on a day arrives at that time of day.
 - A hunt can't be changed or removed, or start in the past. It takes up to 200 teams, even once
   it's under way, and their names have to differ by more than case.

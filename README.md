@@ -131,6 +131,7 @@ The rest are under `/hunts/:hunt`.
 | Route | Who | What it's for |
 |-|-|-|
 | `POST /teams`, `GET /teams` | organizer | `{name, branch}` enters a team |
+| `DELETE /teams/:team` | organizer | Removing a team at any time, which frees its name, its place and its players. Once it has made a request or an enquiry, even one that it canceled, this gets 409 `has_played` |
 | `PUT`, `DELETE /teams/:team/players/:name` | organizer | Who plays for it |
 | `GET /editions?q=&from=&limit=`, `GET /editions/:edition` | member | The catalog. Pass a reply's `next` as `from` |
 | `GET /team`, `GET /clue` | player | Your team, with its counts of `requests` and `enquiries`, and the opening clue |
@@ -180,6 +181,8 @@ out.
   whose photocopy or book has reached the team, and never changes.
 - A catalog never changes, and the day that a hunt has saved never goes back or ahead of the clock.
 - Only an organizer adds hunts, teams and players, and only a team's own players change its score.
+- Only an organizer removes a team, and never one that has made a request or an enquiry. Nobody is
+  left as its player.
 
 **Proved of judging and reading** (src/desk.stet, src/secrecy.stet)
 - A team finishes only by having a chain judged right. A chain that isn't refused is judged right
@@ -234,6 +237,7 @@ out.
 - Which refusal a renewal gets.
 - That a team which finishes gives up its books.
 - Finding the caller's team.
+- That removing a team changes nobody's points, rank or loans.
 - That a start leaves just the organizer whom it names, and that a replaced one is treated as a
   trainee on every route of a hunt.
 - That the organizer can pick a trainee by any name that they could join under.

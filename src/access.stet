@@ -22,7 +22,7 @@ fn player(state: State, member_id: Str, hunt_id: Str) -> Player {
   hunt = error.found(state.hunts.get(hunt_id))
   team_id = state.players.get((member_id, hunt_id))
     else fail error.forbidden("You aren't on a team in this hunt.", code: "no_team")
-  team = state.teams.get((hunt_id, team_id)) else panic("a team is never removed")
+  team = state.teams.get((hunt_id, team_id)) else panic("a player's team exists")
   Player { hunt_id, hunt, team_id, team }
 }
 

@@ -14,6 +14,8 @@ fn set_up_customer(name: Str) -> Customer {
   spare = sign_up("{name}2")
   spare_place = "{game.path}/teams/{team.id}/players/{name}2"
   _ = game.olga.put(spare_place, "")
+  mistake = game.olga.post("{game.path}/teams", "\{\"name\":\"{name}?\",\"branch\":\"corrin\"}")
+  _ = game.remove_team(mistake.text_at("id"))
   _ = sign_up("{name}3").call("DELETE", "/me", "password={name}3+password", :form)
   _ = team.request_page(1, 10)
   _ = team.borrow(1)

@@ -40,6 +40,9 @@ pub Score is store.Row
 
 pub fn Score.new() -> Score { Score {} }
 
+// A team's first move is a request or an enquiry, and nothing takes one off its score.
+pub fn Score.has_played(self) -> Bool { self != Score() }
+
 pub type Refusal = already_solved | no_requests_left
 
 // Counts a request for a page or a loan.

@@ -143,7 +143,7 @@ fn State.change_score(
   team_id: Str,
   change: fn(edit Score) fails scoring.Refusal,
 ) -> Score {
-  var team = @teams.get((hunt_id, team_id)) else panic("a team is never removed")
+  var team = @teams.get((hunt_id, team_id)) else panic("a player's team exists")
   change(edit team.score) catch refusal { fail error_for(refusal) }
   @teams.put((hunt_id, team_id), team)
   team.score
@@ -160,6 +160,18 @@ pub fn State.charge_request(edit self, hunt_id: Str, team_id: Str) {
 
 pub fn State.charge_enquiry(edit self, hunt_id: Str, team_id: Str) {
   _ = @change_score(hunt_id, team_id, score => score.count_enquiry())
+}
+
+// Removes a team, and leaves its players on none in that hunt.
+pub fn State.remove_team(edit self, hunt_id: Str, team_id: Str) {
+  places = @players.all_with_key(it => it.team, team_id).keys()
+  for done, place in places {
+    invariant @players.rows_with(it => it.team, team_id).size() == places.size - done
+
+    @players.remove(place)
+  }
+
+  @teams.remove((hunt_id, team_id))
 }
 
 // Takes someone who closed their account off their teams. What they did there stays the team's.

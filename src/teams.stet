@@ -1,4 +1,4 @@
-// The routes by which an organizer enters teams and their players.
+// The routes by which an organizer enters and removes teams and their players.
 import error
 import json { Json }
 import server/http { Created, Reply, Request, Response, SignedIn, Staff }
@@ -13,6 +13,7 @@ const max_teams = 200
 pub fn add_routes(edit router: http.Router<Text>) {
   router.write("POST /hunts/:hunt/teams", create)
   router.read("GET /hunts/:hunt/teams", list)
+  router.write("DELETE /hunts/:hunt/teams/:team", remove)
   router.write("PUT /hunts/:hunt/teams/:team/players/:name", add_player)
   router.write("DELETE /hunts/:hunt/teams/:team/players/:name", remove_player)
   router.read("GET /hunts/:hunt/team", show_own)
@@ -71,6 +72,18 @@ fn list(_: Staff<Text>, request: Request, hunt: Str) -> TeamList {
     _ = error.found(state.hunts.get(hunt))
     teams = state.teams.all().under(hunt).to_list()
     TeamList { teams: teams.map((((_, id), team)) => view(state, accounts, id, team)) }
+  })
+}
+
+fn remove(organizer: Staff<Text>, request: Request, hunt: Str, team: Str) -> Response {
+  database.write(request, organizer, (state, _) => {
+    if error.found(state.teams.get((hunt, team))).score.has_played() {
+      fail error.conflict("That team has made a request or an enquiry.", code: "has_played")
+    }
+
+    // Its players have no stored replies about it to withhold, since all their moves were refused.
+    state.remove_team(hunt, team)
+    http.empty(204)
   })
 }
 
