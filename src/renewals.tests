@@ -140,3 +140,60 @@ test "when a renewal and a rival's request come at once, the rival waits just a 
     expect owls.loan(f) == "in_transit from alderwick, 6 to {if is_renewed { 13 } else { 8 }}"
   })
 }
+
+// T has copies at Alderwick and Eastholm. On day 1 the Owls borrow and renew the first, and the
+// Larks, who are at Corrin too, borrow the second.
+fn with_two_copies(scene: fn(Game, Side, Side, Int)) {
+  with_owls((game, owls, _, _) => {
+    (larks, t) = (game.add_team("larks", "corrin"), game.copies_at(["alderwick", "eastholm"]))
+    for team in [owls, larks] { _ = team.borrow(t) }
+    expect owls.renewed(t) == "in_transit from alderwick, 6 to 13"
+    scene(game, owls, larks, t)
+  })
+}
+
+test "a shortened loan whose copy no rival is sent stays with its team, as it was renewed" {
+  with_two_copies((game, owls, larks, t) => {
+    expect larks.renewed(t) == "in_transit from eastholm, 6 to 13"
+    wrens = game.add_team("wrens", "alderwick")
+    _ = wrens.borrow(t)
+    game.skip_to(7)
+    expect owls.loan(t) == "in_hand from alderwick, 6 to 8"
+    expect larks.loan(t) == "in_hand from eastholm, 6 to 8"
+
+    game.skip_to(8)
+    expect wrens.loan(t) == "in_transit from alderwick, 11 to 15" and owls.loan(t) is none
+    for today in 8..=12 {
+      game.skip_to(today)
+      expect larks.loan(t) == "in_hand from eastholm, 6 to 13" and reads(larks, t) == (200, 200)
+    }
+
+    game.skip_to(13)
+    expect reads(larks, t) == (403, 403) and larks.requests() == 1
+  })
+}
+
+test "a rival is sent the nearest copy that's due, whether or not its loan was shortened" {
+  with_two_copies((game, owls, larks, t) => {
+    if each(true, false) { _ = larks.renewed(t) }
+    crows = game.add_team("crows", "eastholm")
+    _ = crows.borrow(t)
+    game.skip_to(8)
+    expect crows.loan(t) == "in_transit from eastholm, 11 to 15" and larks.loan(t) is none
+    expect owls.loan(t) == "in_hand from alderwick, 6 to 13"
+  })
+}
+
+test "a second rival is sent the other shortened copy on the same day" {
+  with_two_copies((game, owls, larks, t) => {
+    _ = larks.renewed(t)
+    (wrens, crows) = (game.add_team("wrens", "alderwick"), game.add_team("crows", "eastholm"))
+    _ = wrens.borrow(t)
+    game.skip_to(4)
+    _ = crows.borrow(t)
+    game.skip_to(8)
+    expect wrens.loan(t) == "in_transit from alderwick, 11 to 15"
+    expect crows.loan(t) == "in_transit from eastholm, 11 to 15"
+    expect owls.loan(t) is none and larks.loan(t) is none
+  })
+}

@@ -93,13 +93,16 @@ pub fn Game.remove_team(self, id: Str) -> Reply { @olga.delete("{@path}/teams/{i
 pub fn Game.skip_to(self, today: Int) { move_clock(day * (today - @olga.get(@path).int_at("day"))) }
 
 // An edition whose only copy is at that branch.
-pub fn Game.only_copy_at(self, branch: Str) -> Int {
+pub fn Game.only_copy_at(self, branch: Str) -> Int { @copies_at([branch]) }
+
+// An edition whose copies are at just those branches, which have to be in order.
+pub fn Game.copies_at(self, branches: [Text]) -> Int {
   all = json.parse(@olga.get("{@path}/editions?limit=500").body)
   for edition in all.at("editions").items() {
-    if edition.at("copies").decode<List<Text>>() == [branch] { return edition.at("id").int() }
+    if edition.at("copies").decode<List<Text>>().sorted() == branches { return edition.at("id").int() }
   }
 
-  panic("that branch has no edition to itself")
+  panic("those branches have no edition to themselves")
 }
 
 // Each row of the organizer's progress, as "Team ann: 2 searching".

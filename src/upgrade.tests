@@ -69,3 +69,17 @@ test "of two stored organizers, only the one that a start names is left" with sc
     expect (is_organizer(log_in("olga")), is_organizer(log_in("otto"))) == left
   })
 }
+
+test "a stored loan that was shortened stays with its team if no rival is sent it" with scenarios {
+  with_data(old_faults_store, () => {
+    move_clock(day * 7 + 1s)
+    game = Game.current()
+    book = game.copies_at(["alderwick", "eastholm"])
+    loans = ["owls", "larks", "wrens"].map(name => {
+      Side { id: "", client: log_in(name), hunt_path: game.path }.loan(book) else "none"
+    })
+
+    expect loans
+      == ["none", "in_hand from eastholm, 6 to 13", "in_transit from alderwick, 11 to 15"]
+  })
+}
