@@ -264,6 +264,18 @@ fn Shelf.start_next_day(edit self) {
         or any was in old @line { was.team == team and was.loan?.arrives == @day })
   }
 
+  // A loan ends early only if its copy is sent to a waiting team that day.
+  claim every was in old @line {
+    if was.loan is some(loan) and @day < loan.due and not @line.has(was) {
+      any place in @line {
+        (old self).is_waiting(place.team)
+          and place.loan is some(next)
+          and next.home == loan.home
+          and next.sent == @day
+      }
+    }
+  }
+
   today = @day + 1
   rival_since = waiting_since(@line)
   for at, place in @line {

@@ -137,3 +137,88 @@ test "whatever teams do for a month, none keeps a waiting rival from a book for 
     expect days_kept.all((_, days) => days <= 7)
   }
 }
+
+// A slow model of lending, which follows each copy. An edition has at most one at a branch.
+data Held { team: Name, sent: Int, arrives: Int, due: Int }
+data Model { copies: List<Branch>, held: Map<Branch, Held>, waiting: List<(Name, Int)> }
+
+fn branch_of(team: Name) -> Branch { Branch.all[Int(team)] }
+
+fn Model.shown_due(self, held: Held) -> Int {
+  (_, asked) = @waiting.first() else return held.due
+  min(held.due, max(held.sent, asked) + 7)
+}
+
+// Each waiting team in turn takes the nearest copy that's free or shown as due. Any other stays
+// where it is until its own loan runs out.
+fn Model.run_vans(edit self, day: Int) {
+  var offered = @copies.filter(home => @held.get(home).map(it => @shown_due(it) <= day) else true)
+  while @waiting.first() is some((team, _)) {
+    home = offered.min_by(it => (van_days(it, branch_of(team)), Int(it))) else break
+    arrives = day + van_days(home, branch_of(team))
+    @held[home] = Held { team, sent: day, arrives, due: day + 7 }
+    offered.retain(it => it != home)
+    _ = @waiting.remove(0)
+  }
+
+  @held.retain((_, held) => day < held.due)
+}
+
+fn Model.make_move(edit self, team: Name, step: Step, day: Int) {
+  match step {
+    :request => if not @held.any((_, it) => it.team == team)
+        and not @waiting.any(it => it.0 == team) {
+      @waiting.push((team, day))
+    }
+    :renew => for home in @held.keys() {
+      edit held = @held.get(home) else continue
+      if held.team == team and @waiting.is_empty() { held.due = max(day, held.arrives) + 7 }
+    }
+    :leave => {
+      @held.retain((_, it) => it.team != team)
+      @waiting.retain(it => it.0 != team)
+    }
+  }
+
+  @run_vans(day)
+}
+
+test "whatever teams do for a month, each has the copy and the dates that the model gives it" (
+  seed: i128,
+) {
+  var rng = random.new(seed)
+  copies = rng.sample(Branch.all, each(1..=3))
+  var shelf = Shelf(copies), model = Model { copies, held: Map(), waiting: [] }
+  for day in 1..=30 {
+    shelf.advance_to(day)
+    model.run_vans(day)
+
+    // Moves come in bursts, so that teams renew on the same vans, and loans then run their course.
+    for _ in 0..(if rng.chance(0.2) { 2 + rng.below(3) } else { 0 }) {
+      team = Name.all[rng.below(4)]
+      steps: List<Step> = match rng.below(6) {
+        0 => [:leave]
+        1 => [:request]
+        else => [:request, :renew]
+      }
+
+      for step in steps {
+        model.make_move(team, step, day)
+        match step {
+          :request => shelf.request(team.name, branch_of(team)) catch _ {}
+          :renew => shelf.renew(team.name) catch _ {}
+          :leave => shelf.leave(team.name) catch _ {}
+        }
+      }
+    }
+
+    expect shelf.line.filter(it => it.loan is none).map(it => copy it.team)
+      == model.waiting.map(it => "{it.0}")
+    expect shelf.line.count(it => it.loan is not none) == model.held.size
+    for home, held in model.held {
+      expect shelf.place_of(held.team.name)?.loan is some(loan)
+        and (loan.home, loan.arrives, shelf.due_back(loan))
+          == (home, held.arrives, model.shown_due(held))
+    }
+  }
+}
