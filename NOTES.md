@@ -38,6 +38,7 @@
     only organizer.
 14. A team that has made a request or an enquiry is never removed, and removing another changes
     nobody's points, rank or loans.
+15. A loan is ended early for a rival only if its copy is sent to a waiting team that day.
 
 ## Other rules
 
@@ -62,6 +63,8 @@
   if that's later, even if another copy would serve them. That only shortens a renewal that was made
   on the van, and only for a rival who asked before the book arrived. If they cancel or are sent
   another copy before the book goes back, they no longer shorten it.
+- On the day that a shortened loan is due, each waiting team in turn is sent the nearest of all the
+  copies that are due or free, even if that ends a loan early and leaves another copy on its shelf.
 - A verdict doesn't say which link is wrong. A chain with a page that hasn't reached the team is
   refused without a penalty.
 - An enquiry is answered at the start of the next day, so a team can make one a day, up to day 29.

@@ -65,7 +65,8 @@ has to have reached your team, alone or in its book.
   again you start afresh.
 - **A rival can shorten a renewal that you made on the van,** by asking for the book before it reaches
   you. While they wait, it's due seven days after they asked, which is never sooner than if you hadn't
-  renewed. Your list of loans always shows the current `due`.
+  renewed. If no waiting team is sent your copy on that day, you keep it, and it's due as you renewed
+  it. Your list of loans always shows the current `due`.
 - **The fewest points win.** It's 3 for each day up to the one you finish on, 1 for each photocopy
   or loan requested, 8 for each enquiry, and 10 for each wrong chain.
 
@@ -153,13 +154,15 @@ page or chain that was sent, and that its replies show the dates, answers and po
 out.
 
 **Proved of a book's line** (src/shelf.stet)
-- While a rival waits, a copy goes back within seven days of their request, or of being sent if
+- While a rival waits, a copy is due within seven days of their request, or of being sent if
   that's later, and can't be renewed.
 - If nobody waits, a team that has been sent a copy can renew it, for seven days from today or from
   its arrival, whichever is later. That changes no book's arrival, puts none in hand, and makes none
   due sooner.
 - A loan is cut short only to keep a rival's wait within those seven days, and always has the week
   from when it was sent. Asking for a book doesn't shorten the loan of a copy that has arrived.
+- As a day begins, a loan ends early only if a waiting team is sent that branch's copy. Otherwise the
+  team keeps it, with the date that it was renewed to.
 - A team has one place and joins at the back, and nobody behind a waiting team has a copy. A team
   loses its place only by leaving, or once the book has reached it and its loan has run out.
 - Copies are neither lost nor doubled, and none is idle while a team waits. If the edition has a

@@ -99,7 +99,9 @@ pub fn Game.only_copy_at(self, branch: Str) -> Int { @copies_at([branch]) }
 pub fn Game.copies_at(self, branches: [Text]) -> Int {
   all = json.parse(@olga.get("{@path}/editions?limit=500").body)
   for edition in all.at("editions").items() {
-    if edition.at("copies").decode<List<Text>>().sorted() == branches { return edition.at("id").int() }
+    if edition.at("copies").decode<List<Text>>().sorted() == branches {
+      return edition.at("id").int()
+    }
   }
 
   panic("those branches have no edition to themselves")

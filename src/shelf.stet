@@ -86,13 +86,14 @@ pub Shelf is store.Row
 fn waiting_since(line: [Place]) -> Day? { line.first_where(place => place.loan is none)?.since }
 
 // A loan that was renewed on the van could run for more than a loan period after a rival asks. So
-// it's cut short, for as long as that rival waits.
+// it's cut short, for as long as that rival waits. On that day, `end_loans` has the last word.
 fn Loan.due_given(self, rival_since: Day?) -> Int {
   since = rival_since else return @due
   min(@due, max(@sent, since) + loan_days)
 }
 
-// The day that a copy goes back, as the line stands.
+// The day that a copy is due back, as the line stands. If that's early, and no waiting team is then
+// sent this copy, it stays until its own `due`.
 pub fn Shelf.due_back(self, loan: Loan) -> Int {
   // A loan is cut short only for a waiting rival, and by no more than that rival is owed.
   claim result <= loan.due
@@ -114,20 +115,39 @@ spec fn extends_no_loan(before: [Place], after: [Place]) -> Bool {
   }
 }
 
-// Whether these are the same places in the same order, with no change but that waiting teams may
-// have been sent a copy on that day.
+// Whether this is the same place, with no change but that a waiting team may have been sent a copy
+// on that day.
+spec fn is_same_or_served(before: Place, after: Place, day: Int) -> Bool {
+  after.team == before.team
+    and after.branch == before.branch
+    and after.since == before.since
+    and (after.loan == before.loan
+      or (before.loan is none
+        and after.loan is some(loan)
+        and loan.sent == day
+        and day + 3 <= loan.arrives <= day + 5
+        and loan.due == day + 7))
+}
+
 spec fn only_serves(before: [Place], after: [Place], day: Int) -> Bool {
-  after.size == before.size and every at in 0..before.size {
-    after[at].team == before[at].team
-      and after[at].branch == before[at].branch
-      and after[at].since == before[at].since
-      and (after[at].loan == before[at].loan
-        or (before[at].loan is none
-          and after[at].loan is some(loan)
-          and loan.sent == day
-          and day + 3 <= loan.arrives <= day + 5
-          and loan.due == day + 7))
+  after.size == before.size
+    and every at in 0..before.size { is_same_or_served(before[at], after[at], day) }
+}
+
+// Whether any two of these places were there before, in the same order.
+spec fn keeps_order(before: [Place], after: [Place]) -> Bool {
+  every later in 0..after.size {
+    every earlier in 0..later {
+      any j in 0..before.size {
+        any i in 0..j { before[i] == after[earlier] and before[j] == after[later] }
+      }
+    }
   }
+}
+
+// How many of that branch's copies are due back.
+spec fn due_from(line: [Place], branch: Branch, today: Int, rival_since: Day?) -> Int {
+  line.count(place => place.is_due(today, rival_since) and place.loan?.home == branch)
 }
 
 spec fn lent_from(line: [Place], branch: Branch) -> Int {
@@ -253,11 +273,24 @@ fn Shelf.advance_to(edit self, today: Day) {
 fn Shelf.start_next_day(edit self) {
   require @day < calendar.last_day
   claim @day == old @day + 1 and extends_no_loan(old @line, @line)
-  claim only_serves(
-    (old @line).filter(place => not place.is_due(@day, waiting_since(old @line))),
-    @line,
-    @day,
-  )
+
+  // Those who stay keep their order, and nothing changes for them unless they're sent a copy.
+  claim every place in @line {
+    any was in old @line { is_same_or_served(was, place, @day) }
+  }
+
+  claim every first: Text {
+    every second: Text {
+      if is_ahead(old @line, first, second) { is_ahead(@line, first, second) }
+    }
+  }
+
+  // A team loses its place only on the day that its loan was shown as due.
+  claim every was in old @line {
+    was.is_due(@day, waiting_since(old @line))
+      or any place in @line { is_same_or_served(was, place, @day) }
+  }
+
   claim every team: Text {
     @readers.has(team)
       == ((old @readers).has(team)
@@ -281,8 +314,7 @@ fn Shelf.start_next_day(edit self) {
   for at, place in @line {
     invariant every branch: Branch {
       @free.count_of(branch)
-          + lent_from(@line[..at].filter(it => not it.is_due(today, rival_since)), branch)
-        == (old @free).count_of(branch) + lent_from(@line[..at], branch)
+        == (old @free).count_of(branch) + due_from(@line[..at], branch, today, rival_since)
     }
 
     loan = place.loan else continue
@@ -290,9 +322,116 @@ fn Shelf.start_next_day(edit self) {
     if place.is_due(today, rival_since) { @free.push(loan.home) }
   }
 
-  @line.retain(place => not place.is_due(today, rival_since))
+  // Waiting teams choose among all the copies that are due, before any loan is ended.
   @day = today
   send_copies(edit @line, edit @free, @day)
+  proof serving_makes_none_due(old @line, @line, today, rival_since)
+  spec served = @line
+  spec unsent = @free
+  prove every branch: Branch {
+    unsent.count_of(branch) >= due_from(served, branch, today, rival_since) or any place in served {
+      (old self).is_waiting(place.team)
+        and place.loan is some(next)
+        and next.home == branch
+        and next.sent == today
+        and not place.is_due(today, rival_since)
+    }
+  }
+
+  prove every was in old @line { was.loan is none or served.has(was) }
+  prove every later in 0..served.size {
+    every earlier in 0..later {
+      served[earlier].team != served[later].team
+        and served[earlier].since <= served[later].since
+        and (served[earlier].loan is not none or served[later].loan is none)
+    }
+  }
+
+  end_loans(edit @line, edit @free, @day, rival_since)
+  prove every later in 0..@line.size {
+    every earlier in 0..later {
+      @line[earlier].team != @line[later].team
+        and @line[earlier].since <= @line[later].since
+        and (@line[earlier].loan is not none or @line[later].loan is none)
+    }
+  }
+
+  prove every rival in @line {
+    if rival.loan is none { waiting_since(@line) is some(since) and since <= rival.since }
+  }
+
+  prove if waiting_since(@line) is some(since) {
+    unsent.is_empty() and rival_since is some(first) and first <= since
+  }
+}
+
+proof fn serving_makes_none_due(before: [Place], after: [Place], today: Day, rival_since: Day?) {
+  require only_serves(before, after, today)
+  claim every branch: Branch {
+    due_from(after, branch, today, rival_since) == due_from(before, branch, today, rival_since)
+  }
+
+  if before.size > 0 {
+    serving_makes_none_due(before[..before.size - 1], after[..after.size - 1], today, rival_since)
+  }
+}
+
+// Ends the loans that are due, whose copies have been counted as free. But if one was only cut
+// short, and no rival was sent its copy, then its team keeps that.
+fn end_loans(edit line: List<Place>, edit free: List<Branch>, today: Day, rival_since: Day?) {
+  claim keeps_order(old line, line) and free.size <= (old free).size
+  claim every place in line {
+    (old line).has(place)
+      and not place.is_due(today, if (old free).is_empty() { rival_since } else { none })
+  }
+
+  claim every was in old line { line.has(was) or was.is_due(today, rival_since) }
+  claim every was in old line {
+    if was.loan is some(loan) and today < loan.due and not line.has(was) {
+      (old free).count_of(loan.home) < due_from(old line, loan.home, today, rival_since)
+    }
+  }
+
+  claim every branch: Branch {
+    free.count_of(branch) + lent_from(line, branch) + due_from(old line, branch, today, rival_since)
+      == (old free).count_of(branch) + lent_from(old line, branch)
+  }
+
+  places = replace(edit line, [])
+  for at, place in take places {
+    invariant keeps_order((old line)[..at], line) and free.size <= (old free).size
+    invariant every kept in line {
+      (old line)[..at].has(kept)
+        and not kept.is_due(today, if (old free).is_empty() { rival_since } else { none })
+    }
+
+    invariant every was in (old line)[..at] { line.has(was) or was.is_due(today, rival_since) }
+    invariant every branch: Branch {
+      (old free).count_of(branch)
+        <= free.count_of(branch) + due_from((old line)[..at], branch, today, rival_since)
+    }
+
+    invariant every was in (old line)[..at] {
+      if was.loan is some(loan) and today < loan.due and not line.has(was) {
+        (old free).count_of(loan.home) < due_from((old line)[..at], loan.home, today, rival_since)
+      }
+    }
+
+    invariant every branch: Branch {
+      free.count_of(branch)
+          + lent_from(line, branch)
+          + due_from((old line)[..at], branch, today, rival_since)
+        == (old free).count_of(branch) + lent_from((old line)[..at], branch)
+    }
+
+    if place.loan is some(loan) and place.is_due(today, rival_since) {
+      if loan.due <= today { continue }
+      unsent = free.find(loan.home) else continue
+      _ = free.remove(unsent)
+    }
+
+    line.push(place)
+  }
 }
 
 fn Place.is_due(self, today: Int, rival_since: Day?) -> Bool {
@@ -312,6 +451,12 @@ fn send_copies(edit line: List<Place>, edit free: List<Branch>, today: Day) {
   claim every branch: Branch {
     free.count_of(branch) + lent_from(line, branch)
       == (old free).count_of(branch) + lent_from(old line, branch)
+  }
+
+  claim every branch: Branch {
+    free.count_of(branch) == (old free).count_of(branch) or any at in 0..line.size {
+      (old line)[at].loan is none and line[at].loan?.home == branch
+    }
   }
 
   while line.find_where(place => place.loan is none) is some(next) {
