@@ -83,3 +83,13 @@ test "a stored loan that was shortened stays with its team if no rival is sent i
       == ["none", "in_hand from eastholm, 6 to 13", "in_transit from alderwick, 11 to 15"]
   })
 }
+
+test "a stored hunt and team keep the newlines in their names, and play on" with scenarios {
+  with_data(old_faults_store, () => {
+    move_clock(1s)
+    owls = Side { id: "", client: log_in("owls"), hunt_path: Game.current().path }
+    expect owls.request_page(1, 10).status() == 201 and owls.requests() == 2
+    expect owls.get("").text_at("name") == "March\nhunt"
+    expect owls.get("/standings").text_at("standings.0.team") == "Owls\n1. Larks"
+  })
+}
