@@ -1,4 +1,5 @@
 // What a new hunt or team may be called.
+import json
 import server/scenarios { Reply, stored_rows }
 import ./scenes { Game, with_small_hunt }
 
@@ -38,6 +39,40 @@ test "a name may have accents, other scripts and joined emoji" {
     game = Game.current()
     for name in [`"Café Society"`, `"Совы"`, `"\ud83d\udc69\u200d\ud83d\udcbb"`] {
       expect try_name(game, name).all(reply => reply.status() == 201)
+    }
+  })
+}
+
+// These are the ends of the ranges that are refused, their neighbors, and marks that are invisible.
+const edges: List<u32> = [
+  0x00, 0x1F, 0x20, 0x7E, 0x7F, 0x9F, 0xA0, 0x200B, 0x2027, 0x2028, 0x2029, 0x202A, 0x202E, 0xFEFF,
+]
+
+fn check_char(game: Game, char: Char, name: Str) {
+  code = Int(char)
+  is_refused = code < 32 or 127 <= code < 160 or code == 8_232 or code == 8_233
+  for reply in try_name(game, json.quote(name)) {
+    expect reply.status() == if is_refused { 400 } else { 201 }
+    expect is_refused or reply.text_at("name") == name
+  }
+}
+
+test "a name is refused for just the control characters and line breaks, wherever they are" (
+  drawn: Char,
+) {
+  set_time_limit(120s)
+  with_small_hunt(() => {
+    game = Game.current()
+    for name in ["{drawn}1", "2{drawn}2", "three{drawn}"] { check_char(game, drawn, name) }
+  })
+}
+
+test "the ranges of characters that are refused end where they should" {
+  with_small_hunt(() => {
+    game = Game.current()
+    for code in edges {
+      char = Char.of(code) else panic("each is a character")
+      check_char(game, char, "Owls{char}{code}")
     }
   })
 }

@@ -67,6 +67,11 @@ pub State is saved_state.Stored {
     kept_no_player_is_stranded = tx.keeps_rule("a player's team exists", no_player_is_stranded)
     proved require kept_no_player_is_stranded
 
+    names_are_plain = hunts.all_new_values(before.hunts, it => it.name, it => has_no_controls(it))
+      and teams.all_new_values(before.teams, it => it.name, it => has_no_controls(it))
+    kept_names_are_plain = tx.keeps_rule("a new name has no control character", names_are_plain)
+    proved require kept_names_are_plain
+
     organizer_picks_players = players.all_changes(before.players, ((member_id, _), _, team_id) => {
       is_organizer or (team_id is none and member_id == tx.user_id)
     })

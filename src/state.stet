@@ -23,6 +23,12 @@ pub const organizer_role = 1
 
 pub type Name = Text where 1 <= it.size <= 200 and not it.is_blank()
 
+// Control characters and line breaks would reach everyone's screens. Names that were stored earlier
+// may have them, so this can't be part of Name.
+fn has_no_controls(name: Str) -> Bool {
+  name.chars.all(char => Int(char) is not 0x00..=0x1F | 0x7F..=0x9F | 0x2028 | 0x2029)
+}
+
 pub data Hunt {
   name: Name,
   schedule: Schedule,

@@ -129,6 +129,14 @@ test "a player's team exists" {
   expect broken_by("olga", state => state.players.put(("cy", "april"), "owls")) == rule
 }
 
+test "a new name has no control character" {
+  rule = "a new name has no control character"
+  (hunt, team) = (Hunt { ..hunt_at(:upcoming), name: "April\n" }, team_named("Owls\n"))
+  expect broken_by("olga", state => state.hunts.insert("april", hunt)) == rule
+  expect broken_by("olga", state => state.teams.insert(("march", "mice"), team)) == rule
+  expect broken_by("ann", state => state.teams.put(("march", "owls"), team)) == rule
+}
+
 test "only an organizer picks a team's players" {
   rule = "only an organizer picks a team's players"
   expect broken_by("olga", state => state.players.put(("cy", "march"), "owls")) is none
