@@ -127,6 +127,9 @@ it's tried afresh. An error is `{"error", "message"}`.
 | `POST /hunts` | organizer | `{name, starts?, day_seconds?}`, by default now and with real days |
 | `GET /hunts?from=`, `GET /hunts/:hunt` | member | Hunts, and which day they're on |
 
+A new hunt's or team's name gets 400 `bad_request` if it has a control character or a line break:
+U+0000 to U+001F, U+007F to U+009F, U+2028 or U+2029. Names that were stored earlier stay as they are.
+
 The rest are under `/hunts/:hunt`.
 
 | Route | Who | What it's for |
@@ -186,6 +189,8 @@ out.
 - Only an organizer adds hunts, teams and players, and only a team's own players change its score.
 - Only an organizer removes a team, and never one that has made a request or an enquiry. Nobody is
   left as its player.
+- No hunt or team is given a name that has a control character. Which characters those are is only
+  tested.
 
 **Proved of judging and reading** (src/desk.stet, src/secrecy.stet)
 - A team finishes only by having a chain judged right. A chain that isn't refused is judged right

@@ -6,7 +6,7 @@ import server/http { Created, Reply, Request, Response, SignedIn, Staff }
 import server/verbs { Verbs }
 import ./calendar { DaySeconds, Schedule }
 import ./invention
-import ./state { database, Hunt, Name, NewCatalog }
+import ./state { database, Hunt, NewCatalog, NewName }
 
 pub fn add_routes(edit router: http.Router<Text>) {
   router.write("POST /hunts", create)
@@ -40,7 +40,7 @@ fn view(id: Str, hunt: Hunt, now: Moment) -> HuntView {
 // What the server gives every new hunt.
 pub data Setup { scale: invention.Scale }
 
-data NewHunt is Json { name: Name, starts: Moment? = none, day_seconds: DaySeconds = 86_400 }
+data NewHunt is Json { name: NewName, starts: Moment? = none, day_seconds: DaySeconds = 86_400 }
 
 // RFC 3339 can't write a later year than 9999, and the hunt's dates have to fit in a reply.
 const latest_start = Moment.from_seconds(253_370_764_800)  // 9999-01-01

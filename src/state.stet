@@ -29,6 +29,8 @@ fn has_no_controls(name: Str) -> Bool {
   name.chars.all(char => Int(char) is not 0x00..=0x1F | 0x7F..=0x9F | 0x2028 | 0x2029)
 }
 
+pub type NewName = Name where has_no_controls(it)
+
 pub data Hunt {
   name: Name,
   schedule: Schedule,

@@ -6,7 +6,7 @@ import server/members { Member, Members }
 import server/verbs { Verbs }
 import ./access
 import ./branches { Branch }
-import ./state { database, Name, State, Team }
+import ./state { database, NewName, State, Team }
 
 const max_teams = 200
 
@@ -44,7 +44,7 @@ fn view(state: State, accounts: Members, id: Str, team: Team) -> TeamView {
   }
 }
 
-data NewTeam is Json { name: Name, branch: Branch }
+data NewTeam is Json { name: NewName, branch: Branch }
 
 fn create(organizer: Staff<Text>, request: Request, hunt: Str, new: NewTeam) -> Response {
   database.write(request, organizer, (state, tx) => {
