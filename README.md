@@ -116,9 +116,15 @@ on a team in that hunt gets 403 `playing` until the solution is published.
 
 ## Routes
 
-All but `/join`, `/login` and `/healthz` need a bearer token. A write under `/hunts` that repeats an
-`Idempotency-Key` header within a day gets its first reply again, unless that was a refusal, when
-it's tried afresh. An error is `{"error", "message"}`.
+All but `/join`, `/login` and `/healthz` need a bearer token. An error is `{"error", "message"}`.
+
+A write under `/hunts` that repeats an `Idempotency-Key` header within a day isn't done twice. If it
+was refused the first time, it's tried afresh. Otherwise it gets its first reply again, except that:
+
+- Once the organizer has taken a player off any team, even in another hunt, that player's earlier keys
+  get 409 `already_done`. Removing a whole team doesn't do that.
+- A replaced organizer's earlier keys get 409 `role_lowered`, or 403 on an organizer's route.
+- A key that's sent with a different request gets 409 `key_reused`.
 
 | Route | Who | What it's for |
 |-|-|-|
