@@ -2,11 +2,6 @@
 
 ## Open questions
 
-- **Should a book that was renewed on the van keep its whole week if a rival then asks for it?**
-  That would break rule 3 and SPEC.md: renewed on day 2 and due on day 13, it would keep a rival who
-  asks on day 3 waiting for ten days. So here it's due on day 10, for as long as that rival waits.
-  This is the one case in which a book doesn't get the seven days from its arrival that were asked
-  for. To allow them, rule 3 would have to let a rival wait for up to twelve.
 - **Should a start refuse the name of a trainee who has closed their account?** Closing an account
   frees its name, and no record of a trainee's is kept. So that name counts as new: the start makes
   an account with `ORGANIZER_PASSWORD`, and replaces the organizer. An account that any start
@@ -63,6 +58,7 @@
   if that's later, even if another copy would serve them. That only shortens a renewal that was made
   on the van, and only for a rival who asked before the book arrived. If they cancel or are sent
   another copy before the book goes back, they no longer shorten it.
+- So a renewal on the van may gain nothing, and a team learns that only from its list of loans.
 - On the day that a shortened loan is due, each waiting team in turn is sent the nearest of all the
   copies that are due or free, even if that ends a loan early and leaves another copy on its shelf.
 - A verdict doesn't say which link is wrong. A chain with a page that hasn't reached the team is
@@ -85,13 +81,15 @@
 - If the machine's clock is set back, a hunt goes back no further than the day of any team's latest
   request, renewal, return, enquiry or submission, and waits there for the clock to catch up. Once
   its solution is published, it stays over.
-- A clock's jump ahead isn't undone. If any team then makes a move, the hunt keeps that day.
+- A clock's jump ahead isn't undone. If any team then makes a move, the hunt keeps that day, for
+  every team. If teams only read, the hunt goes back with the clock, and they keep what they learned.
 - A photocopy or a loan is accepted and charged for even if it's too late to arrive, and a team can
-  be entered even if it's too late to finish.
-- Anyone can join under any name. The organizer vouches for whose it is, by putting it on a team.
+  be entered even if it's too late to finish, or the solution has been published.
+- Anyone can join under any name, even one that looks like another's. The organizer vouches for whose
+  it is, by putting it on a team, and for teams' names that look alike.
 - A hunt's catalog and its chain are drawn from one 64-bit seed, by a generator that isn't meant for
   secrets.
-- An organizer is trusted not to use the progress to help a team, and gets `playing` only while on
-  one.
-- An organizer may close their account, even if they're the only one.
+- An organizer may play, and is trusted not to use the progress to help a team. They get `playing`
+  only while on one.
+- The organizer may close their account. There's then none until a start with a new name.
 - The server doesn't start if it has an organizer to replace and can't save that.
