@@ -4,8 +4,8 @@
 
 - **Should a start refuse the name of a trainee who has closed their account?** Closing an account
   frees its name, and no record of a trainee's is kept. So that name counts as new: the start makes
-  an account with `ORGANIZER_PASSWORD`, and replaces the organizer. An account that any start
-  has named, as every organizer's has been, is remembered, and changes nobody's role once it's closed.
+  an account with `ORGANIZER_PASSWORD`, and replaces the organizer. A name that a start has
+  already used, as every organizer's has been, is remembered, and never makes another account.
 
 ## What must always hold
 

@@ -241,6 +241,7 @@ out.
 - That the text of the replies is enough to win. A test player does it from that alone.
 - That a search treats punctuation as spaces, and that an ungarbled footnote's author, title and
   imprint find its edition.
+- What a repeated `Idempotency-Key` gets.
 - That a refused request or enquiry costs nothing, and a team is charged once through crashes,
   retries and races.
 - Which refusal an enquiry gets, and that a rival's list doesn't show it.

@@ -328,6 +328,8 @@ fn Shelf.start_next_day(edit self) {
   proof serving_makes_none_due(old @line, @line, today, rival_since)
   spec served = @line
   spec unsent = @free
+
+  // If a branch has fewer copies left than were due, then one has just been sent.
   prove every branch: Branch {
     unsent.count_of(branch) >= due_from(served, branch, today, rival_since) or any place in served {
       (old self).is_waiting(place.team)
@@ -339,29 +341,28 @@ fn Shelf.start_next_day(edit self) {
   }
 
   prove every was in old @line { was.loan is none or served.has(was) }
-  prove every later in 0..served.size {
-    every earlier in 0..later {
-      served[earlier].team != served[later].team
-        and served[earlier].since <= served[later].since
-        and (served[earlier].loan is not none or served[later].loan is none)
-    }
-  }
-
+  prove is_in_turn(served)
   end_loans(edit @line, edit @free, @day, rival_since)
-  prove every later in 0..@line.size {
-    every earlier in 0..later {
-      @line[earlier].team != @line[later].team
-        and @line[earlier].since <= @line[later].since
-        and (@line[earlier].loan is not none or @line[later].loan is none)
-    }
-  }
+  prove is_in_turn(@line)
 
+  // If anyone still waits, then every copy that was due has been sent, and no team kept one.
   prove every rival in @line {
     if rival.loan is none { waiting_since(@line) is some(since) and since <= rival.since }
   }
 
   prove if waiting_since(@line) is some(since) {
     unsent.is_empty() and rival_since is some(first) and first <= since
+  }
+}
+
+// Whether each team has one place, in the order that they asked, with those who wait at the back.
+spec fn is_in_turn(line: [Place]) -> Bool {
+  every later in 0..line.size {
+    every earlier in 0..later {
+      line[earlier].team != line[later].team
+        and line[earlier].since <= line[later].since
+        and (line[earlier].loan is not none or line[later].loan is none)
+    }
   }
 }
 
@@ -399,29 +400,14 @@ fn end_loans(edit line: List<Place>, edit free: List<Branch>, today: Day, rival_
 
   places = replace(edit line, [])
   for at, place in take places {
-    invariant keeps_order((old line)[..at], line) and free.size <= (old free).size
     invariant every kept in line {
       (old line)[..at].has(kept)
         and not kept.is_due(today, if (old free).is_empty() { rival_since } else { none })
     }
 
-    invariant every was in (old line)[..at] { line.has(was) or was.is_due(today, rival_since) }
     invariant every branch: Branch {
       (old free).count_of(branch)
         <= free.count_of(branch) + due_from((old line)[..at], branch, today, rival_since)
-    }
-
-    invariant every was in (old line)[..at] {
-      if was.loan is some(loan) and today < loan.due and not line.has(was) {
-        (old free).count_of(loan.home) < due_from((old line)[..at], loan.home, today, rival_since)
-      }
-    }
-
-    invariant every branch: Branch {
-      free.count_of(branch)
-          + lent_from(line, branch)
-          + due_from((old line)[..at], branch, today, rival_since)
-        == (old free).count_of(branch) + lent_from((old line)[..at], branch)
     }
 
     if place.loan is some(loan) and place.is_due(today, rival_since) {
