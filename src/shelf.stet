@@ -398,25 +398,40 @@ fn end_loans(edit line: List<Place>, edit free: List<Branch>, today: Day, rival_
       == (old free).count_of(branch) + lent_from(old line, branch)
   }
 
-  places = replace(edit line, [])
-  for at, place in take places {
-    invariant every kept in line {
-      (old line)[..at].has(kept)
-        and not kept.is_due(today, if (old free).is_empty() { rival_since } else { none })
+  for at in reverse 0..line.size {
+    invariant at <= line.size and every i in 0..at { line[i] == (old line)[i] }
+    invariant keeps_order(old line, line) and free.size <= (old free).size
+    invariant every i in at..line.size {
+      (old line).has(line[i])
+        and not line[i].is_due(today, if (old free).is_empty() { rival_since } else { none })
+    }
+
+    invariant every was in old line { line.has(was) or was.is_due(today, rival_since) }
+    invariant every branch: Branch {
+      (old free).count_of(branch)
+        <= free.count_of(branch) + due_from((old line)[at..], branch, today, rival_since)
+    }
+
+    invariant every was in old line {
+      if was.loan is some(loan) and today < loan.due and not line.has(was) {
+        (old free).count_of(loan.home) < due_from((old line)[at..], loan.home, today, rival_since)
+      }
     }
 
     invariant every branch: Branch {
-      (old free).count_of(branch)
-        <= free.count_of(branch) + due_from((old line)[..at], branch, today, rival_since)
+      free.count_of(branch)
+          + lent_from(line, branch)
+          + due_from((old line)[at..], branch, today, rival_since)
+        == (old free).count_of(branch) + lent_from(old line, branch)
     }
 
-    if place.loan is some(loan) and place.is_due(today, rival_since) {
-      if loan.due <= today { continue }
-      unsent = free.find(loan.home) else continue
+    loan = line[at].loan else continue
+    if today < loan.due_given(rival_since) { continue }
+    if today < loan.due and free.find(loan.home) is some(unsent) {
       _ = free.remove(unsent)
+    } else {
+      _ = line.remove(at)
     }
-
-    line.push(place)
   }
 }
 
