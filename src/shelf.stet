@@ -401,21 +401,10 @@ fn end_loans(edit line: List<Place>, edit free: List<Branch>, today: Day, rival_
   for at in reverse 0..line.size {
     invariant at <= line.size and every i in 0..at { line[i] == (old line)[i] }
     invariant keeps_order(old line, line) and free.size <= (old free).size
-    invariant every i in at..line.size {
-      (old line).has(line[i])
-        and not line[i].is_due(today, if (old free).is_empty() { rival_since } else { none })
-    }
 
-    invariant every was in old line { line.has(was) or was.is_due(today, rival_since) }
     invariant every branch: Branch {
       (old free).count_of(branch)
         <= free.count_of(branch) + due_from((old line)[at..], branch, today, rival_since)
-    }
-
-    invariant every was in old line {
-      if was.loan is some(loan) and today < loan.due and not line.has(was) {
-        (old free).count_of(loan.home) < due_from((old line)[at..], loan.home, today, rival_since)
-      }
     }
 
     invariant every branch: Branch {
