@@ -163,7 +163,7 @@ page or chain that was sent, and that its replies show the dates, answers and po
 out.
 
 **Proved of a book's line** (src/shelf.stet)
-- While a rival waits, a copy is due within seven days of their request, or of being sent if
+- While a rival waits, a copy goes back within seven days of their request, or of being sent if
   that's later, and can't be renewed.
 - If nobody waits, a team that has been sent a copy can renew it, for seven days from today or from
   its arrival, whichever is later. That changes no book's arrival, puts none in hand, and makes none
