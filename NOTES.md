@@ -81,8 +81,8 @@
 - If the machine's clock is set back, a hunt goes back no further than the day of any team's latest
   request, renewal, return, enquiry or submission, and waits there for the clock to catch up. Once
   its solution is published, it stays over.
-- A clock's jump ahead isn't undone. If any team then makes a move, the hunt keeps that day, for
-  every team. If teams only read, the hunt goes back with the clock, and they keep what they learned.
+- If any team makes a move while the clock is ahead, the hunt keeps that day for every team, and
+  nothing undoes it. If teams only read, it goes back with the clock, and they keep what they learned.
 - A photocopy or a loan is accepted and charged for even if it's too late to arrive, and a team can
   be entered even if it's too late to finish, or the solution has been published.
 - Anyone can join under any name, even one that looks like another's. The organizer vouches for whose
@@ -92,4 +92,4 @@
 - An organizer may play, and is trusted not to use the progress to help a team. They get `playing`
   only while on one.
 - The organizer may close their account. There's then none until a start with a new name.
-- The server doesn't start if it has an organizer to replace and can't save that.
+- If a start names an organizer, and can't save another's loss of the role, the server doesn't run.
