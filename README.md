@@ -20,6 +20,8 @@ that names an organizer, new or existing, that's the only one. Any other becomes
 for good, even in sessions that are open, and keeps their account and their places on teams. Nobody's
 role changes if a start has no name, names an ordinary member or a former organizer's closed account,
 or can't make the new account, as when its password is too short. So log in to check that it worked.
+A name that any start has used never makes another account. But a closed trainee's name that no start
+has used counts as new, so it makes an account and replaces the organizer.
 
 This sets up a rehearsal with ten-second days:
 
@@ -68,7 +70,8 @@ has to have reached your team, alone or in its book.
   renewed. If no waiting team is sent your copy on that day, you keep it, and it's due as you renewed
   it. Your list of loans always shows the current `due`.
 - **The fewest points win.** It's 3 for each day up to the one you finish on, 1 for each photocopy
-  or loan requested, 8 for each enquiry, and 10 for each wrong chain.
+  or loan requested, 8 for each enquiry, and 10 for each wrong chain. Of two teams with equal
+  points, the first to finish is ahead.
 
 ### If you're stuck
 
