@@ -1,5 +1,5 @@
 import server/scenarios { day, move_clock }
-import ./scenes { Game, organizer, sign_up, with_hunt, with_server }
+import ./scenes { Game, organizer, sign_up, with_hunt, with_server, with_small_server }
 
 with scenarios
 
@@ -52,5 +52,23 @@ test "a hunt doesn't go back when the clock does" {
     _ = ann.request_page(1, 10)
     move_clock(day * -2)
     expect ann.get("").int_at("day") == 3
+  })
+}
+
+fn names_in(list: scenarios.Reply) -> List<Text> {
+  List.filled_by(list.int_at("hunts.size"), at => list.text_at("hunts.{at}.name"))
+}
+
+test "hunts are listed fifty at a time, newest first" {
+  with_small_server(() => {
+    olga = organizer()
+    for number in 1..=51 {
+      expect olga.post("/hunts", json.object().put("name", "H{number}").finish()).status() == 201
+    }
+
+    first = olga.get("/hunts")
+    expect names_in(first) == List.filled_by(50, at => "H{51 - at}")
+    rest = olga.get("/hunts?from={first.text_at("next").percent_encode()}")
+    expect names_in(rest) == ["H1"] and not rest.body.contains(`"next"`)
   })
 }

@@ -43,6 +43,16 @@ test "a name may have accents, other scripts and joined emoji" {
   })
 }
 
+test "a name may have 200 bytes, and no more" {
+  with_small_hunt(() => {
+    game = Game.current()
+    for (letter, most) in [("a", 200), ("é", 100)] {
+      expect try_name(game, json.quote(letter.repeat(most))).all(it => it.status() == 201)
+      expect try_name(game, json.quote(letter.repeat(most + 1))).all(it => it.status() == 400)
+    }
+  })
+}
+
 // These are the ends of the ranges that are refused, their neighbors, and marks that are invisible.
 const edges: List<u32> = [
   0x00, 0x1F, 0x20, 0x7E, 0x7F, 0x9F, 0xA0, 0x200B, 0x2027, 0x2028, 0x2029, 0x202A, 0x202E, 0xFEFF,

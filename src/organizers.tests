@@ -1,5 +1,6 @@
 import server/scenarios {
-  TestClient, anonymous, checkpoint, day, kill, move_clock, served_routes, set_disk_fault, start,
+  TestClient, anonymous, as_user, checkpoint, day, kill, move_clock, served_routes, set_disk_fault,
+  start,
 }
 import ./scenes { Game, Side, is_organizer, log_in, naming, sign_up, with_server, with_small_hunt }
 
@@ -173,5 +174,20 @@ test "a closed account that a start has named is never made again" {
 
     start(naming(name))
     expect not has_account(name) and is_organizer(olga) == (name == "ann")
+  })
+}
+
+test "a closed trainee's name that no start has used makes a new organizer, who's on no team" {
+  with_small_hunt(() => {
+    game = Game.current()
+    expect game.add_team("ann").client.delete("/me").status() == 204
+
+    start_with("ann", "a new password")
+    login = anonymous().post("/login", "name=ann&password=a+new+password", :form)
+    ann = as_user("ann").with_login(login)
+    expect ann.get("{game.path}/teams").status() == 200
+    refusal = ann.get("{game.path}/team")
+    expect refusal.status() == 403 and refusal.text_at("error") == "no_team"
+    expect game.olga.get("{game.path}/teams").status() == 403
   })
 }

@@ -197,3 +197,37 @@ test "a second rival is sent the other shortened copy on the same day" {
     expect owls.loan(t) is none and larks.loan(t) is none
   })
 }
+
+// The Larks renew too, and the Wrens ask for T on day 1. This goes on to day 9, by when the Wrens
+// have been sent the Owls' copy, and the Larks have kept theirs.
+fn with_kept_copy(scene: fn(Game, Side, Int)) {
+  with_two_copies((game, owls, larks, t) => {
+    _ = larks.renewed(t)
+    wrens = game.add_team("wrens", "alderwick")
+    _ = wrens.borrow(t)
+    game.skip_to(8)
+    expect wrens.loan(t) == "in_transit from alderwick, 11 to 15" and owls.loan(t) is none
+    expect larks.loan(t) == "in_hand from eastholm, 6 to 13"
+    game.skip_to(9)
+    scene(game, larks, t)
+  })
+}
+
+test "a later rival waits for a copy that was kept until it's due, and stops its renewal" {
+  with_kept_copy((game, larks, t) => {
+    crows = game.add_team("crows", "eastholm")
+    expect crows.borrow(t).int_at("teams_ahead") == 2
+    expect larks.loan(t) == "in_hand from eastholm, 6 to 13"
+    refusal = larks.renew(t)
+    expect refusal.status() == 409 and refusal.text_at("error") == "rival_waiting"
+
+    game.skip_to(12)
+    expect crows.loan(t) == "waiting"
+    game.skip_to(13)
+    expect crows.loan(t) == "in_transit from eastholm, 16 to 20" and larks.loan(t) is none
+  })
+}
+
+test "a copy that was kept can be renewed again once nobody waits" {
+  with_kept_copy((_, larks, t) => { expect larks.renewed(t) == "in_hand from eastholm, 6 to 16" })
+}

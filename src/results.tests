@@ -1,5 +1,5 @@
-import server/scenarios { Reply, day, move_clock }
-import ./scenes { Game, secret_chain, with_hunt, with_small_hunt }
+import server/scenarios { Reply, day, kill, move_clock, start }
+import ./scenes { Game, Side, log_in, secret_chain, sign_up, with_hunt, with_small_hunt }
 
 with scenarios
 
@@ -44,6 +44,54 @@ test "not even the organizer sees the solution until it's too late to submit it"
   })
 }
 
+test "a move after day 30 is refused, and doesn't publish the solution" {
+  with_small_hunt(() => {
+    (game, link) = (Game.current(), Link { edition: 1, page: 10 })
+    ann = game.add_team("ann")
+    move_clock(day * 25)
+    expect ann.borrow(1).status() == 201
+
+    move_clock(day * 5)
+    player = Side { ..ann, client: log_in("ann") }
+    stranger = Side { ..ann, client: sign_up("bo") }
+    for (member, status, code) in [(player, 409, "hunt_over"), (stranger, 403, "no_team")] {
+      for reply in [
+        member.request_page(1, 10),
+        member.borrow(2),
+        member.renew(1),
+        member.give_back(1),
+        member.enquire([]),
+        member.submit([link]),
+      ] {
+        expect reply.status() == status and reply.text_at("error") == code
+      }
+    }
+
+    for _ in 0..2 {
+      solution = player.get("/solution")
+      expect solution.status() == 409 and solution.text_at("error") == "not_published"
+      expect rows(player.get("/standings")) == [(none, "ann", none, none)]
+      kill()
+      start([])
+    }
+  })
+}
+
+test "a solution can be published twice, and a team that's entered afterward has no links" {
+  with_small_hunt(() => {
+    move_clock(day * 30 + 1s)
+    game = Game.current()
+    for _ in 0..2 {
+      expect game.olga.post("{game.path}/solution", "").status() == 204
+    }
+
+    late = `{"name":"Late","branch":"corrin"}`
+    expect game.olga.post("{game.path}/teams", late).status() == 201
+    expect game.olga.get("{game.path}/standings").json_at("standings.0")
+      == `{"team":"Late","requests":0,"wrong_chains":0,"enquiries":0,"links":0}`
+  })
+}
+
 data Row is Json { rank: Int?, team: Text, links: Int?, points: Int? }
 
 // The rank, name, links and points of each row of the standings.
@@ -85,7 +133,7 @@ test "teams that got partway are ranked, but only once the solution is published
     ]
 
     expect olga.post("{game.path}/solution", "").status() == 204
-    expect rows(scenes.log_in("herons").get("{game.path}/standings")) == [
+    expect rows(log_in("herons").get("{game.path}/standings")) == [
       (1, "wrens", 7, 94),
       (2, "owls", 7, 94),
       (3, "crows", 6, none),

@@ -10,6 +10,10 @@ const olga_settings: [Str] = ["ORGANIZER_NAME=olga", "ORGANIZER_PASSWORD=olga pa
 
 pub fn with_server(scene: fn()) { scenarios.run(main.main, settings: olga_settings, scene) }
 
+pub fn with_small_server(scene: fn()) {
+  scenarios.run(small_server.main, settings: olga_settings, scene)
+}
+
 fn enter(path: Str, name: Str) -> TestClient {
   as_user(name).with_login(anonymous().post(path, "name={name}&password={name}+password", :form))
 }
@@ -47,9 +51,7 @@ fn after_first_hunt(scene: fn()) {
 pub fn with_hunt(scene: fn()) { with_server(() => after_first_hunt(scene)) }
 
 // The same, on a server whose catalogs are small.
-pub fn with_small_hunt(scene: fn()) {
-  scenarios.run(small_server.main, settings: olga_settings, () => after_first_hunt(scene))
-}
+pub fn with_small_hunt(scene: fn()) { with_small_server(() => after_first_hunt(scene)) }
 
 // A server whose data folder starts with these files. The settings are for its first start.
 pub fn with_data(files: [(Str, [u8])], settings: [Text] = [], scene: fn()) {

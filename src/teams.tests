@@ -19,6 +19,24 @@ test "a trainee plays for one team in a hunt, until the organizer moves them" {
   })
 }
 
+test "what a player requested stays with the team that they leave" {
+  with_small_hunt(() => {
+    game = Game.current()
+    (bo, cy) = (game.add_team("bo"), game.add_team("cy"))
+    ann = Side { ..bo, client: sign_up("ann") }
+    expect game.olga.put("{game.path}/teams/{bo.id}/players/ann", "").status() == 204
+    expect ann.request_page(1, 10).status() == 201
+    expect game.olga.delete("{game.path}/teams/{bo.id}/players/ann").status() == 204
+    expect game.olga.put("{game.path}/teams/{cy.id}/players/ann", "").status() == 204
+
+    game.skip_to(3)
+    refusal = ann.read_page(1, 10)
+    expect refusal.status() == 403 and refusal.text_at("error") == "not_in_hand"
+    expect bo.read_page(1, 10).status() == 200
+    expect bo.requests() == 1 and cy.requests() == 0
+  })
+}
+
 test "a team needs a name of its own, and its players need accounts" {
   with_hunt(() => {
     game = Game.current()
