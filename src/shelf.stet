@@ -10,7 +10,8 @@ import ./calendar { Day }
 pub const loan_days = 7
 
 // The team has the copy from the start of the day that it arrives, to the start of the day it's
-// due back. That's `due` unless a rival is waiting, so read it with `Shelf.due_back`.
+// due back. `due` is the day that the team was promised, and `due_back` is the one that it's shown,
+// which a waiting rival may bring forward.
 pub data Loan { home: Branch, sent: Day, arrives: Int, due: Int }
 
 // A team's place in the line. It has no loan while the team is waiting.
@@ -32,27 +33,21 @@ pub type Shelf {
   claim every holder in @line {
     every rival in @line {
       if holder.loan is some(loan) and rival.loan is none {
-        @day < loan.due_given(waiting_since(@line)) <= max(loan.sent, rival.since) + loan_days
+        @day < loan.due_back(waiting_since(@line)) <= max(loan.sent, rival.since) + loan_days
       }
     }
   }
   // Nor does it get a second turn first. It has one place, and nobody behind a waiting team is
   // served.
   // allow(slow-guard): as above
-  claim every later in 0..@line.size {
-    every earlier in 0..later {
-      @line[earlier].team != @line[later].team
-        and @line[earlier].since <= @line[later].since
-        and (@line[earlier].loan is not none or @line[later].loan is none)
-    }
-  }
+  claim is_in_turn(@line)
   // No copy is ever overdue, or promised for more than a loan period from today or from its
   // arrival.
   // allow(slow-guard): as above
   claim every place in @line {
     place.since <= @day
       and if place.loan is some(loan) {
-        @day < loan.due_given(waiting_since(@line))
+        @day < loan.due_back(waiting_since(@line))
           and loan.due <= max(@day, loan.arrives) + loan_days
       }
   }
@@ -68,7 +63,7 @@ pub type Shelf {
   // allow(slow-guard): as above
   claim every place in @line {
     if place.loan is some(loan) {
-      loan.sent <= @day and loan.sent + 7 <= loan.due_given(waiting_since(@line))
+      loan.sent <= @day and loan.sent + 7 <= loan.due_back(waiting_since(@line))
     }
   }
   // No copy sits idle while a team waits. So a free copy goes to the first who waits.
@@ -82,18 +77,36 @@ pub type Shelf {
 
 pub Shelf is store.Row
 
+// Whether each team has one place, in the order that they asked, with those who wait at the back.
+spec fn is_in_turn(line: [Place]) -> Bool {
+  every later in 0..line.size {
+    every earlier in 0..later {
+      line[earlier].team != line[later].team
+        and line[earlier].since <= line[later].since
+        and (line[earlier].loan is not none or line[later].loan is none)
+    }
+  }
+}
+
 // The day that the first team which is still waiting asked.
 fn waiting_since(line: [Place]) -> Day? { line.first_where(place => place.loan is none)?.since }
 
-// A loan that was renewed on the van could run for more than a loan period after a rival asks. So
-// it's cut short, for as long as that rival waits. On that day, `end_loans` has the last word.
-fn Loan.due_given(self, rival_since: Day?) -> Int {
+// Which copy is nearest to a team's branch. A tie goes to the home that's first in the ring.
+fn distance(home: Branch, to: Branch) -> (Int, Int) { (van_days(home, to), Int(home)) }
+
+fn Loan.new(home: Branch, to: Branch, today: Day) -> Loan {
+  Loan { home, sent: today, arrives: today + van_days(home, to), due: today + loan_days }
+}
+
+// The day that the copy is due back, if a rival has waited since that day. A loan that was renewed
+// on the van could run for more than a loan period after they asked, so it's cut short.
+fn Loan.due_back(self, rival_since: Day?) -> Int {
   since = rival_since else return @due
   min(@due, max(@sent, since) + loan_days)
 }
 
-// The day that a copy is due back, as the line stands. If that's early, and no waiting team is then
-// sent this copy, it stays until its own `due`.
+// The same, as the line stands. If that's early, and no waiting team is then sent this copy, it
+// stays until its own `due`.
 pub fn Shelf.due_back(self, loan: Loan) -> Int {
   // A loan is cut short only for a waiting rival, and by no more than that rival is owed.
   claim result <= loan.due
@@ -101,7 +114,7 @@ pub fn Shelf.due_back(self, loan: Loan) -> Int {
     rival.loan is none and result == max(loan.sent, rival.since) + 7
   }
 
-  loan.due_given(waiting_since(@line))
+  loan.due_back(waiting_since(@line))
 }
 
 // Whether each of these places was there before, with the same loan if it had one.
@@ -134,22 +147,6 @@ spec fn only_serves(before: [Place], after: [Place], day: Int) -> Bool {
     and every at in 0..before.size { is_same_or_served(before[at], after[at], day) }
 }
 
-// Whether any two of these places were there before, in the same order.
-spec fn keeps_order(before: [Place], after: [Place]) -> Bool {
-  every later in 0..after.size {
-    every earlier in 0..later {
-      any j in 0..before.size {
-        any i in 0..j { before[i] == after[earlier] and before[j] == after[later] }
-      }
-    }
-  }
-}
-
-// How many of that branch's copies are due back.
-spec fn due_from(line: [Place], branch: Branch, today: Int, rival_since: Day?) -> Int {
-  line.count(place => place.is_due(today, rival_since) and place.loan?.home == branch)
-}
-
 spec fn lent_from(line: [Place], branch: Branch) -> Int {
   line.count(place => place.loan is some(loan) and loan.home == branch)
 }
@@ -159,16 +156,30 @@ pub spec fn Shelf.copies_from(self, branch: Branch) -> Int {
   @free.count_of(branch) + lent_from(@line, branch)
 }
 
-spec fn Shelf.is_waiting(self, team: Str) -> Bool {
-  any place in @line { place.team == team and place.loan is none }
+spec fn is_waiting(line: [Place], team: Str) -> Bool {
+  any place in line { place.team == team and place.loan is none }
 }
 
-// Whether the first team is ahead of the second, if both are in the line.
-spec fn is_ahead(line: [Place], first: Str, second: Str) -> Bool {
-  every i in 0..line.size {
-    every j in 0..line.size {
-      if line[i].team == first and line[j].team == second { i < j }
+// Whether any two of these teams were in the line before, in the same order.
+spec fn keeps_order(before: [Place], after: [Place]) -> Bool {
+  every later in 0..after.size {
+    every earlier in 0..later {
+      any j in 0..before.size {
+        any i in 0..j {
+          before[i].team == after[earlier].team and before[j].team == after[later].team
+        }
+      }
     }
+  }
+}
+
+// Whether a team that was waiting has been sent that loan's copy on that day.
+spec fn is_passed_on(loan: Loan, before: [Place], after: [Place], day: Int) -> Bool {
+  any place in after {
+    is_waiting(before, place.team)
+      and place.loan is some(next)
+      and next.home == loan.home
+      and next.sent == day
   }
 }
 
@@ -216,14 +227,14 @@ fn Shelf.advance_to(edit self, today: Day) {
   // Nobody is served before a team that was ahead of it.
   claim every later in 0..(old @line).size {
     every earlier in 0..later {
-      if @is_waiting((old @line)[earlier].team) { @is_waiting((old @line)[later].team) }
+      if is_waiting(@line, (old @line)[earlier].team) { is_waiting(@line, (old @line)[later].team) }
     }
   }
 
   // Whatever the others hold, the first team that's waiting is sent a copy within a week.
   claim if @day >= old @day + 7 and any branch: Branch { @copies_from(branch) > 0 } {
     if (old @line).first_where(place => place.loan is none) is some(first) {
-      not @is_waiting(first.team)
+      not is_waiting(@line, first.team)
     }
   }
 
@@ -238,15 +249,12 @@ fn Shelf.advance_to(edit self, today: Day) {
 
   while @day < today {
     invariant @day >= old @day and extends_no_loan(old @line, @line)
+    invariant keeps_order(old @line, @line)
     invariant every later in 0..(old @line).size {
       every earlier in 0..later {
-        is_ahead(@line, (old @line)[earlier].team, (old @line)[later].team)
-      }
-    }
-
-    invariant every later in 0..(old @line).size {
-      every earlier in 0..later {
-        if @is_waiting((old @line)[earlier].team) { @is_waiting((old @line)[later].team) }
+        if is_waiting(@line, (old @line)[earlier].team) {
+          is_waiting(@line, (old @line)[later].team)
+        }
       }
     }
 
@@ -270,24 +278,21 @@ fn Shelf.advance_to(edit self, today: Day) {
   }
 }
 
+// The vans' call. Books arrive, the copies that are due go to waiting teams, and the rest of the
+// loans that have run out go back on the shelf.
 fn Shelf.start_next_day(edit self) {
   require @day < calendar.last_day
-  claim @day == old @day + 1 and extends_no_loan(old @line, @line)
+  claim @day == old @day + 1
 
   // Those who stay keep their order, and nothing changes for them unless they're sent a copy.
+  claim keeps_order(old @line, @line)
   claim every place in @line {
     any was in old @line { is_same_or_served(was, place, @day) }
   }
 
-  claim every first: Text {
-    every second: Text {
-      if is_ahead(old @line, first, second) { is_ahead(@line, first, second) }
-    }
-  }
-
   // A team loses its place only on the day that its loan was shown as due.
   claim every was in old @line {
-    was.is_due(@day, waiting_since(old @line))
+    (was.loan is some(loan) and (old self).due_back(loan) <= @day)
       or any place in @line { is_same_or_served(was, place, @day) }
   }
 
@@ -300,132 +305,111 @@ fn Shelf.start_next_day(edit self) {
   // A loan ends early only if its copy is sent to a waiting team that day.
   claim every was in old @line {
     if was.loan is some(loan) and @day < loan.due and not @line.has(was) {
-      any place in @line {
-        (old self).is_waiting(place.team)
-          and place.loan is some(next)
-          and next.home == loan.home
-          and next.sent == @day
-      }
+      is_passed_on(loan, old @line, @line, @day)
     }
   }
 
-  today = @day + 1
-  rival_since = waiting_since(@line)
-  for at, place in @line {
-    invariant every branch: Branch {
-      @free.count_of(branch)
-        == (old @free).count_of(branch) + due_from(@line[..at], branch, today, rival_since)
-    }
+  @day += 1
+  note_arrivals(@line, edit @readers, @day)
+  pass_on_due_copies(edit @line, @day)
+  shelve_finished_loans(edit @line, edit @free, @day)
+}
 
-    loan = place.loan else continue
-    if loan.arrives == today { @readers.add(place.team) }
-    if place.is_due(today, rival_since) { @free.push(loan.home) }
+fn note_arrivals(line: [Place], edit readers: Set<Text>, today: Day) {
+  claim every team: Text {
+    readers.has(team)
+      == ((old readers).has(team)
+        or any place in line { place.team == team and place.loan?.arrives == today })
   }
 
-  // Waiting teams choose among all the copies that are due, before any loan is ended.
-  @day = today
-  send_copies(edit @line, edit @free, @day)
-  proof serving_makes_none_due(old @line, @line, today, rival_since)
-  spec served = @line
-  spec unsent = @free
-
-  // If a branch has fewer copies left than were due, then one has just been sent.
-  prove every branch: Branch {
-    unsent.count_of(branch) >= due_from(served, branch, today, rival_since) or any place in served {
-      (old self).is_waiting(place.team)
-        and place.loan is some(next)
-        and next.home == branch
-        and next.sent == today
-        and not place.is_due(today, rival_since)
-    }
-  }
-
-  prove every was in old @line { was.loan is none or served.has(was) }
-  prove is_in_turn(served)
-  end_loans(edit @line, edit @free, @day, rival_since)
-  prove is_in_turn(@line)
-
-  // If anyone still waits, then every copy that was due has been sent, and no team kept one.
-  prove every rival in @line {
-    if rival.loan is none { waiting_since(@line) is some(since) and since <= rival.since }
-  }
-
-  prove if waiting_since(@line) is some(since) {
-    unsent.is_empty() and rival_since is some(first) and first <= since
+  for place in line {
+    if place.loan?.arrives == today { readers.add(place.team) }
   }
 }
 
-// Whether each team has one place, in the order that they asked, with those who wait at the back.
-spec fn is_in_turn(line: [Place]) -> Bool {
-  every later in 0..line.size {
-    every earlier in 0..later {
-      line[earlier].team != line[later].team
-        and line[earlier].since <= line[later].since
-        and (line[earlier].loan is not none or line[later].loan is none)
-    }
-  }
-}
-
-proof fn serving_makes_none_due(before: [Place], after: [Place], today: Day, rival_since: Day?) {
-  require only_serves(before, after, today)
-  claim every branch: Branch {
-    due_from(after, branch, today, rival_since) == due_from(before, branch, today, rival_since)
-  }
-
-  if before.size > 0 {
-    serving_makes_none_due(before[..before.size - 1], after[..after.size - 1], today, rival_since)
-  }
-}
-
-// Ends the loans that are due, whose copies have been counted as free. But if one was only cut
-// short, and no rival was sent its copy, then its team keeps that.
-fn end_loans(edit line: List<Place>, edit free: List<Branch>, today: Day, rival_since: Day?) {
-  claim keeps_order(old line, line) and free.size <= (old free).size
+// Sends each waiting team in turn the nearest copy that's due back, which ends that loan. There's
+// no other to choose from, since no copy is free while a team waits.
+fn pass_on_due_copies(edit line: List<Place>, today: Day) {
+  proved require is_in_turn(line)
+  claim is_in_turn(line) and keeps_order(old line, line)
+  claim every branch: Branch { lent_from(line, branch) == lent_from(old line, branch) }
   claim every place in line {
-    (old line).has(place)
-      and not place.is_due(today, if (old free).is_empty() { rival_since } else { none })
+    any was in old line { is_same_or_served(was, place, today) }
   }
 
-  claim every was in old line { line.has(was) or was.is_due(today, rival_since) }
+  // A team loses its place only if its copy was due back, and has been passed on.
   claim every was in old line {
-    if was.loan is some(loan) and today < loan.due and not line.has(was) {
-      (old free).count_of(loan.home) < due_from(old line, loan.home, today, rival_since)
+    (any place in line { is_same_or_served(was, place, today) })
+      or (was.loan is some(loan)
+        and loan.due_back(waiting_since(old line)) <= today
+        and is_passed_on(loan, old line, line, today))
+  }
+
+  // If anyone still waits, then no team has kept a copy that was due back.
+  claim waiting_since(line) is none or every place in line {
+    if place.loan is some(loan) { today < loan.due_back(waiting_since(old line)) }
+  }
+
+  // A copy that was shown as due stays on offer, even once the rival who shortened it is served.
+  rival_since = waiting_since(line)
+  while line.find_where(place => place.loan is none) is some(next) {
+    to = line[next].branch
+    (holder, home) = nearest_due(line[..next], to, today, rival_since) else return
+    line[next].loan = Loan(home, to, today)
+    _ = line.remove(holder)
+  }
+}
+
+// Of the copies that are due back, the one that's nearest to that branch: its holder's position in
+// the line, and its home.
+fn nearest_due(holders: [Place], to: Branch, today: Day, rival_since: Day?) -> (Int, Branch)? {
+  claim if result is some((at, home)) {
+    holders.get(at)?.loan is some(loan)
+      and loan.home == home
+      and loan.due_back(rival_since) <= today
+  } else {
+    every place in holders {
+      if place.loan is some(loan) { today < loan.due_back(rival_since) }
     }
   }
 
+  var due = List<(Int, Branch)>()
+  for at, place in holders {
+    if place.loan is some(loan) and loan.due_back(rival_since) <= today {
+      due.push((at, loan.home))
+    }
+  }
+
+  due.min_by(((_, home)) => distance(home, to))
+}
+
+// Ends the loans that have run their full course. One that was only shortened goes on, since no
+// rival was sent its copy.
+fn shelve_finished_loans(edit line: List<Place>, edit free: List<Branch>, today: Day) {
+  proved require is_in_turn(line)
+  claim is_in_turn(line) and keeps_order(old line, line)
   claim every branch: Branch {
-    free.count_of(branch) + lent_from(line, branch) + due_from(old line, branch, today, rival_since)
+    free.count_of(branch) + lent_from(line, branch)
       == (old free).count_of(branch) + lent_from(old line, branch)
   }
 
-  for at in reverse 0..line.size {
-    invariant at <= line.size and every i in 0..at { line[i] == (old line)[i] }
-    invariant keeps_order(old line, line) and free.size <= (old free).size
+  claim every place in line { (old line).has(place) }
+  claim every was in old line {
+    line.has(was) == if was.loan is some(loan) { today < loan.due } else { true }
+  }
 
-    invariant every branch: Branch {
-      (old free).count_of(branch)
-        <= free.count_of(branch) + due_from((old line)[at..], branch, today, rival_since)
-    }
+  // Nothing changes unless a loan has run out, so no copy is left idle while a team waits.
+  claim (line == old line and free == old free)
+    or any was in old line { was.loan is some(loan) and loan.due <= today }
 
-    invariant every branch: Branch {
-      free.count_of(branch)
-          + lent_from(line, branch)
-          + due_from((old line)[at..], branch, today, rival_since)
-        == (old free).count_of(branch) + lent_from(old line, branch)
-    }
-
-    loan = line[at].loan else continue
-    if today < loan.due_given(rival_since) { continue }
-    if today < loan.due and free.find(loan.home) is some(unsent) {
-      _ = free.remove(unsent)
-    } else {
-      _ = line.remove(at)
-    }
+  while line.find_where(place => place.loan is some(loan) and loan.due <= today) is some(at) {
+    give_up_place(edit line, edit free, at)
   }
 }
 
-fn Place.is_due(self, today: Int, rival_since: Day?) -> Bool {
-  @loan is some(loan) and loan.due_given(rival_since) <= today
+// Removes a place from the line, and frees its copy if it had one.
+fn give_up_place(edit line: List<Place>, edit free: List<Branch>, at: Int) {
+  if line.remove(at).loan is some(loan) { free.push(loan.home) }
 }
 
 // Sends each waiting team in turn the nearest free copy, for as long as there is one.
@@ -451,14 +435,8 @@ fn send_copies(edit line: List<Place>, edit free: List<Branch>, today: Day) {
 
   while line.find_where(place => place.loan is none) is some(next) {
     to = line[next].branch
-    nearest = free.find_min_by(home => (van_days(home, to), Int(home))) else return
-    home = free.remove(nearest)
-    line[next].loan = Loan {
-      home,
-      sent: today,
-      arrives: today + van_days(home, to),
-      due: today + loan_days,
-    }
+    nearest = free.find_min_by(home => distance(home, to)) else return
+    line[next].loan = Loan(free.remove(nearest), to, today)
   }
 }
 
@@ -548,6 +526,6 @@ fn Shelf.leave(edit self, team: Str) {
   }
 
   at = @line.find_where(place => place.team == team) else fail Refusal.not_requested
-  if @line.remove(at).loan is some(loan) { @free.push(loan.home) }
+  give_up_place(edit @line, edit @free, at)
   send_copies(edit @line, edit @free, @day)
 }
