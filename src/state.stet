@@ -127,7 +127,7 @@ pub fn State.return_all_books(edit self, hunt_id: Str, team_id: Str, today: Day)
         and @shelves.row(key) is some(shelf)
         and shelf.day >= saved.day
         and shelf.place_of(team_id) is none
-        and gives(saved.on(today), team_id, :leave, shelf))
+        and move_leads_to(saved.on(today), team_id, :leave, shelf))
   }
 
   for key in @shelves.keys_in(:under(hunt_id)) {
