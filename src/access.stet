@@ -12,9 +12,10 @@ pub fn reader(state: State, caller: SignedIn<Text>, hunt_id: Str) -> Player {
   player(state, caller.id, hunt_id)
 }
 
-// The player whom a change is for. The hunt can't go back to before the day of that change.
+// The player whom a change is for. If the hunt is running, this saves its day, so that it can't go
+// back to before that change. If it isn't, nothing is saved, and `today` gives the refusal.
 pub fn writer(edit state: State, tx: Tx, hunt_id: Str) -> Player {
-  _ = state.mark_time(hunt_id, tx.now)
+  _ = state.mark_day(hunt_id, tx.now)
   player(state, tx.user_id, hunt_id)
 }
 

@@ -56,7 +56,7 @@ fn create(organizer: Staff<Text>, request: Request, new: NewHunt) -> Response {
     id = tx.new_id()
     hunt = Hunt { name: new.name, schedule: Schedule { starts, day_seconds: new.day_seconds } }
     state.add_hunt(id, hunt, catalog)
-    Created(view(id, state.mark_time(id, tx.now), tx.now)).respond()
+    Created(view(id, state.mark_day(id, tx.now), tx.now)).respond()
   })
 }
 

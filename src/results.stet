@@ -1,5 +1,4 @@
 // The routes by which a team submits its chain, and everyone sees how the hunt came out.
-import error
 import json { Json }
 import server/http { Request, Response, SignedIn, Staff }
 import server/verbs { Verbs }
@@ -80,13 +79,9 @@ fn show_standings(_: SignedIn<Text>, request: Request, hunt: Str) -> Standings {
   })
 }
 
-// The clock alone doesn't reveal the solution, since a wrong clock could do that in mid-hunt.
 fn publish_solution(organizer: Staff<Text>, request: Request, hunt: Str) -> Response {
   database.write(request, organizer, (state, tx) => {
-    if state.mark_time(hunt, tx.now).reached is not :over {
-      fail error.conflict("The hunt isn't over.", code: "not_over")
-    }
-
+    state.publish_solution(organizer, hunt, tx.now)
     http.empty(204)
   })
 }

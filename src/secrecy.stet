@@ -199,8 +199,8 @@ pub fn answer_hides_the_rest(
   )
 }
 
-// Asking for the progress tells an organizer who's on a team nothing, until the hunt has been saved
-// as over.
+// Asking for the progress tells an organizer who's on a team nothing, until the solution is
+// published. Like the next two, this reads the stored field and not the desk's `is_published`.
 pub fn progress_is_hidden_from_players(
   edit state: State,
   organizer: Staff<Text>,
@@ -230,7 +230,7 @@ pub fn links_are_hidden(edit state: State, hunt_id: Str, other: Frozen<Catalog>)
   proof_only(identical(before, after))
 }
 
-// Asking for the solution tells nothing until the hunt has been saved as over.
+// Asking for the solution tells nothing until it's published.
 pub fn solution_is_hidden(
   edit state: State,
   hunt_id: Str,

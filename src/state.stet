@@ -34,7 +34,9 @@ pub type NewName = Name where has_no_controls(it)
 pub data Hunt {
   name: Name,
   schedule: Schedule,
-  reached: Phase = :upcoming,  // As of its latest change. It's :over once the solution is out.
+  // The latest day that `mark_day` has saved. Saving :over here publishes the solution, so leave
+  // that to `State.publish_solution`. To ask whether the last day has passed, use `phase_at`.
+  reached: Phase = :upcoming,
 }
 
 // If the machine's clock is set back, a hunt waits where it was for the clock to catch up.
@@ -90,12 +92,31 @@ pub State is store.Tables
 
 pub const database = saved_state.Database<State>.new()
 
-// Saves how far a hunt has come, and returns it. Fails with 404 if there's no such hunt.
-pub fn State.mark_time(edit self, hunt_id: Str, now: Moment) -> Hunt {
+// Saves the day that a running hunt is on, so that it can't go back to an earlier one. Returns the
+// hunt, or fails with 404 if there's none.
+pub fn State.mark_day(edit self, hunt_id: Str, now: Moment) -> Hunt {
+  // It never publishes a solution, however late it's called.
+  claim @hunts.row(hunt_id)?.is_published() == (old @hunts).row(hunt_id)?.is_published()
+
   var hunt = error.found(@hunts.get(hunt_id))
-  hunt.reached = hunt.phase_at(now)
-  @hunts.put(hunt_id, hunt)
+  if hunt.phase_at(now) is :running(today) {
+    hunt.reached = :running(today)
+    @hunts.put(hunt_id, hunt)
+  }
+
   hunt
+}
+
+// Opens the solution to every member, or fails with 409 until the last day has passed. It takes an
+// organizer and not the clock alone, since a wrong clock could reveal the solution in mid-hunt.
+pub fn State.publish_solution(edit self, _organizer: Staff<Text>, hunt_id: Str, now: Moment) {
+  var hunt = error.found(@hunts.get(hunt_id))
+  if hunt.phase_at(now) is not :over {
+    fail error.conflict("The hunt isn't over.", code: "not_over")
+  }
+
+  hunt.reached = :over
+  @hunts.put(hunt_id, hunt)
 }
 
 // An edition's shelf as it is today. Fails with 404 if there's no such edition.

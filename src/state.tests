@@ -80,7 +80,7 @@ test "an organizer adds a hunt, and its days only go forward" {
   expect broken_by("olga", state => state.hunts.insert("april", hunt_at(:upcoming))) is none
   expect broken_by("ann", state => state.hunts.insert("april", hunt_at(:upcoming))) == rule
   expect broken_by("olga", state => state.hunts.put("march", hunt_named("April"))) == rule
-  expect broken_by("ann", state => { _ = state.mark_time("march", now) }) is none
+  expect broken_by("ann", state => { _ = state.mark_day("march", now) }) is none
   expect broken_by("olga", state => state.hunts.put("march", hunt_at(:upcoming))) == rule
   expect broken_by("olga", state => state.hunts.remove("march")) == rule
   expect rule == broken_by("olga", state => {
@@ -92,6 +92,12 @@ test "a hunt never gets ahead of the clock" {
   hunt = hunt_at(each(Phase.running(today + 1), :over))
   expect broken_by("olga", state => state.hunts.put(each("march", "april"), hunt))
     == "a hunt never gets ahead of the clock"
+}
+
+test "marking a hunt's day doesn't publish it, though its last day has passed" {
+  var state = small_game()
+  expect not state.mark_day("march", now + 1h).is_published()
+  expect state.published_catalog("march") fails error.Error { status: 409, .. }
 }
 
 test "a catalog is saved with its hunt, and never changes" {
