@@ -1,23 +1,19 @@
-// Opens data that earlier programs saved.
-//
-// The one from before enquiries wrote old_store/ in a scene, on day 4 of a hunt with a small
-// catalog. The Wrens and the Owls had finished. The Doves had the first link's photocopy, and the
-// second's book was on its way.
-//
-// The one from before renewals on the van wrote old_loan_store/, on day 1. The Owls, at Corrin, had
-// borrowed the only copy of an edition from Alderwick.
-//
-// The one that let a replaced organizer stay wrote old_faults_store/, on day 1, with Olga and Otto
-// both organizers. The hunt and the Owls have a newline in their names. The Owls and the Larks had
-// renewed an edition's two copies on the van, and the Wrens, at Alderwick, were waiting for one.
-//
-// Don't write those files again with a later program.
+// Opens data that earlier programs saved. Each folder in old_stores/ is named for a change that the
+// program which wrote it didn't have yet. Don't write those files again with a later program.
 import server/scenarios { day, kill, move_clock, start }
 import ./scenes { Game, Side, is_organizer, log_in, naming, secret_chain, with_data }
 
-const old_store = embed "old_store/"
-const old_loan_store = embed "old_loan_store/"
-const old_faults_store = embed "old_faults_store/"
+// Day 4 of a hunt with a small catalog. The Wrens and the Owls had finished. The Doves had the
+// first link's photocopy, and the second's book was on its way.
+const before_enquiries = embed "old_stores/before_enquiries/"
+
+// Day 1. The Owls, at Corrin, had borrowed the only copy of an edition from Alderwick.
+const before_van_renewals = embed "old_stores/before_van_renewals/"
+
+// Day 1, with Olga and Otto both organizers, since that program let a replaced one stay. The hunt
+// and the Owls have a newline in their names. The Owls and the Larks had renewed an edition's two
+// copies on the van, and the Wrens, at Alderwick, were waiting for one.
+const before_sole_organizer = embed "old_stores/before_sole_organizer/"
 
 // The old program's reply.
 const old_standings = `{"standings":[`
@@ -26,7 +22,7 @@ const old_standings = `{"standings":[`
   + `{"team":"Team doves","requests":2,"wrong_chains":0}]}`
 
 test "a stored hunt keeps its results, and gains enquiries, progress and credit" with scenarios {
-  with_data(old_store, () => {
+  with_data(before_enquiries, () => {
     move_clock(day * 9)
     (game, chain) = (Game.current(), secret_chain())
     doves = Side { id: "", client: log_in("doves"), hunt_path: game.path }
@@ -48,7 +44,7 @@ test "a stored hunt keeps its results, and gains enquiries, progress and credit"
 }
 
 test "a stored loan can be renewed on the van, and stays so after a restart" with scenarios {
-  with_data(old_loan_store, () => {
+  with_data(before_van_renewals, () => {
     move_clock(day * 2 + 1s)  // The stored hunt began a moment after a scene does.
     game = Game.current()
     owls = Side { id: "", client: log_in("owls"), hunt_path: game.path }
@@ -65,13 +61,13 @@ test "a stored loan can be renewed on the van, and stays so after a restart" wit
 
 test "of two stored organizers, only the one that a start names is left" with scenarios {
   (name, left) = each(("otto", (false, true)), ("olga", (true, false)), ("owls", (true, true)))
-  with_data(old_faults_store, naming(name), () => {
+  with_data(before_sole_organizer, naming(name), () => {
     expect (is_organizer(log_in("olga")), is_organizer(log_in("otto"))) == left
   })
 }
 
 test "a stored loan that was shortened stays with its team if no rival is sent it" with scenarios {
-  with_data(old_faults_store, () => {
+  with_data(before_sole_organizer, () => {
     move_clock(day * 7 + 1s)
     game = Game.current()
     book = game.copies_at(["alderwick", "eastholm"])
@@ -85,7 +81,7 @@ test "a stored loan that was shortened stays with its team if no rival is sent i
 }
 
 test "a stored hunt and team keep the newlines in their names, and play on" with scenarios {
-  with_data(old_faults_store, () => {
+  with_data(before_sole_organizer, () => {
     move_clock(1s)
     owls = Side { id: "", client: log_in("owls"), hunt_path: Game.current().path }
     expect owls.request_page(1, 10).status() == 201 and owls.requests() == 2
