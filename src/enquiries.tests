@@ -1,15 +1,17 @@
 import json { Json }
 import tasks
 import server/scenarios { day, kill, move_clock, start }
-import ./scenes { Game, Side, organizer, secret_chain, stray_page, with_server, with_small_hunt }
+import ./scenes {
+  Game, TestPlayer, organizer, secret_chain, stray_page, with_server, with_small_hunt,
+}
 
 with scenarios
 
 data Listed is Json { status: Text, right: Int?, next: Link? }
 
 // The `right` and `next` of each answer that the team has, oldest first.
-fn answers(team: Side) -> List<(Int, Link?)> {
-  listed = json.decode<List<Listed>>(team.get("/enquiries").json_at("enquiries"))
+fn answers(player: TestPlayer) -> List<(Int, Link?)> {
+  listed = json.decode<List<Listed>>(player.get("/enquiries").json_at("enquiries"))
   expect listed.all(it => (it.status == "answered") == (it.right is not none))
   listed.filter_map(it => (try it.right, it.next))
 }
@@ -88,7 +90,7 @@ test "the librarian is there only while the hunt runs, and only for players" {
     _ = organizer()
       .post("/hunts", `{"name":"Soon","starts":"2027-03-01T10:00:00Z","day_seconds":60}`)
     game = Game.current()
-    (ann, olga) = (game.add_team("ann"), Side { id: "", client: game.olga, hunt_path: game.path })
+    (ann, olga) = (game.add_team("ann"), game.player(game.olga))
     expect ann.enquire([]).text_at("error") == "not_started"
     expect ann.get("/enquiries").text_at("error") == "not_started"
 
@@ -139,8 +141,8 @@ test "when teammates send different enquiries at once, one is accepted and paid 
   with_small_hunt(() => {
     game = Game.current()
     ann = game.add_team("ann")
-    teammates = [ann, Side { ..ann, client: scenes.sign_up("bo") }]
-    _ = game.olga.put("{game.path}/teams/{ann.id}/players/bo", "")
+    teammates = [ann, game.player(scenes.sign_up("bo"))]
+    _ = game.add_player(ann.team_id(), "bo")
     _ = ann.request_page(1, 10)
     move_clock(day * 2)
 

@@ -1,6 +1,6 @@
 import tasks
 import server/scenarios { day, kill, move_clock, start }
-import ./scenes { Game, Side, with_hunt, with_small_hunt }
+import ./scenes { Game, TestPlayer, with_hunt, with_small_hunt }
 
 with scenarios
 
@@ -14,7 +14,7 @@ fn rare_book(game: Game) -> (Int, Text) {
   (id, all.text_at("editions.{id}.copies.0"))
 }
 
-fn status(team: Side) -> Text { team.get("/loans").text_at("loans.0.status") }
+fn status(player: TestPlayer) -> Text { player.get("/loans").text_at("loans.0.status") }
 
 test "a book can be read from when it arrives until it's due, and only by its borrower" {
   with_hunt(() => {

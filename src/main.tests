@@ -4,32 +4,32 @@ import server/access_test { Customer }
 import server/request_search
 import server/scenarios { Reply, day, move_clock, served_routes, wait }
 import ./catalog { Link }
-import ./scenes { Game, Side, sign_up, with_hunt, with_small_hunt }
+import ./scenes { Game, TestPlayer, sign_up, with_hunt, with_small_hunt }
 import ./words
 
 // A customer is a team here, and all of them play in the same hunt.
 fn set_up_customer(name: Str) -> Customer {
   game = Game.current()
-  team = game.add_team(name)
+  player = game.add_team(name)
   spare = sign_up("{name}2")
-  spare_place = "{game.path}/teams/{team.id}/players/{name}2"
+  spare_place = game.player_path(player.team_id(), "{name}2")
   _ = game.olga.put(spare_place, "")
   mistake = game.olga.post("{game.path}/teams", "\{\"name\":\"{name}?\",\"branch\":\"corrin\"}")
   _ = game.remove_team(mistake.text_at("id"))
   _ = sign_up("{name}3").call("DELETE", "/me", "password={name}3+password", :form)
-  _ = team.request_page(1, 10)
-  _ = team.borrow(1)
+  _ = player.request_page(1, 10)
+  _ = player.borrow(1)
   rehearsal = game.olga.post("/hunts", `{"name":"Rehearsal","day_seconds":1}`).text_at("id")
   move_clock(day * 5)
   _ = game.olga.post("/hunts/{rehearsal}/solution", "")
-  _ = team.get("/editions/1/index")
-  _ = team.post("/loans/1/renewal", "")
-  _ = team.read_page(1, 10)
-  _ = team.enquire([Link { edition: 1, page: 10 }])
-  _ = team.submit([Link { edition: 1, page: 10 }])
+  _ = player.get("/editions/1/index")
+  _ = player.post("/loans/1/renewal", "")
+  _ = player.read_page(1, 10)
+  _ = player.enquire([Link { edition: 1, page: 10 }])
+  _ = player.submit([Link { edition: 1, page: 10 }])
 
   Customer {
-    people: [team.client],
+    people: [player.client],
     staff: [game.olga],
     staff_only: [
       "POST /hunts",
@@ -70,8 +70,8 @@ test "an old session needs the password to delete the account" with scenarios {
 }
 
 // Requests 0 and 1 are for pages, and request 2 is for a book.
-fn send_request(team: Side, number: Int) -> Reply {
-  keyed = team.with_key("key-{number}")
+fn send_request(player: TestPlayer, number: Int) -> Reply {
+  keyed = player.with_key("key-{number}")
   if number < 2 { keyed.request_page(1, 10 + number) } else { keyed.borrow(1) }
 }
 

@@ -2,39 +2,41 @@ import server/scenarios {
   TestClient, anonymous, as_user, checkpoint, day, kill, move_clock, served_routes, set_disk_fault,
   start,
 }
-import ./scenes { Game, Side, is_organizer, log_in, naming, sign_up, with_server, with_small_hunt }
+import ./scenes { Game, is_organizer, log_in, naming, sign_up, with_server, with_small_hunt }
 
 with scenarios
 
-// The status of each of an organizer's jobs in those teams' hunt. The idle one is removed.
-fn try_organizing(client: TestClient, team: Side, idle: Side) -> List<Int> {
-  place = "{team.hunt_path}/teams/{team.id}/players/ann"
+// The status of each of an organizer's jobs in that hunt. Ann plays for the first team, and the
+// idle one is removed.
+fn try_organizing(client: TestClient, game: Game, team_id: Str, idle_id: Str) -> List<Int> {
+  place = game.player_path(team_id, "ann")
   [
     client.post("/hunts", `{"name":"April"}`).status(),
-    client.post("{team.hunt_path}/teams", `{"name":"Larks","branch":"corrin"}`).status(),
-    client.get("{team.hunt_path}/teams").status(),
-    client.delete("{team.hunt_path}/teams/{idle.id}").status(),
+    client.post("{game.path}/teams", `{"name":"Larks","branch":"corrin"}`).status(),
+    client.get("{game.path}/teams").status(),
+    client.delete("{game.path}/teams/{idle_id}").status(),
     client.delete(place).status(),
     client.put(place, "").status(),
-    client.get("{team.hunt_path}/progress").status(),
-    client.post("{team.hunt_path}/solution", "").status(),
+    client.get("{game.path}/progress").status(),
+    client.post("{game.path}/solution", "").status(),
   ]
 }
 
 test "a replaced organizer is an ordinary member, who keeps her place on a team" {
   with_small_hunt(() => {
     game = Game.current()
-    (owls, idle) = (game.add_team("ann"), game.add_team("bo"))
-    expect game.olga.put("{game.path}/teams/{owls.id}/players/olga", "").status() == 204
+    (owls, idle) = (game.add_team("ann").team_id(), game.add_team("bo").team_id())
+    expect game.add_player(owls, "olga").status() == 204
 
     start(naming("otto"))
     for page, olga in [game.olga, log_in("olga")] {
-      expect try_organizing(olga, owls, idle).all(status => status == 403)
-      expect Side { ..owls, client: olga }.request_page(1, page + 1).status() == 201
+      expect try_organizing(olga, game, owls, idle).all(status => status == 403)
+      expect game.player(olga).request_page(1, page + 1).status() == 201
     }
 
     move_clock(day * 30)
-    expect try_organizing(log_in("otto"), owls, idle) == [201, 201, 200, 204, 204, 204, 200, 204]
+    expect try_organizing(log_in("otto"), game, owls, idle)
+      == [201, 201, 200, 204, 204, 204, 200, 204]
   })
 }
 
@@ -54,14 +56,14 @@ test "a start that names no organizer changes nobody's role" {
 test "on every route, a replaced organizer gets what a trainee does" {
   with_small_hunt(() => {
     game = Game.current()
-    (team, trainee) = (game.add_team("ann"), sign_up("bo"))
+    (team_id, trainee) = (game.add_team("ann").team_id(), sign_up("bo"))
     start(naming("otto"))
     routes = served_routes().filter(((_, pattern)) => pattern.starts_with("/hunts"))
     expect routes.size >= 20
     for (method, pattern) in routes {
       path = pattern
         .replace("/hunts/:hunt", game.path)
-        .replace(":team", team.id)
+        .replace(":team", team_id)
         .replace(":name", "ann")
         .replace(":edition", "1")
         .replace(":page", "10")

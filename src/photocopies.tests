@@ -1,6 +1,6 @@
 import tasks
 import server/scenarios { day, move_clock }
-import ./scenes { Game, Side, organizer, with_hunt, with_server, with_small_hunt }
+import ./scenes { Game, organizer, with_hunt, with_server, with_small_hunt }
 
 with scenarios
 

@@ -2,7 +2,7 @@
 import json { Json }
 import server/scenarios { Reply, day, move_clock }
 import ./catalog { Link }
-import ./scenes { Game, Side, organizer, with_hunt, with_server }
+import ./scenes { Game, TestPlayer, organizer, with_hunt, with_server }
 
 with scenarios
 
@@ -13,7 +13,7 @@ data Entry is Json { topic: Text, page: Int }
 data Index is Json { entries: List<Entry> }
 
 // Every page that a footnote such as "Ashbruy, op. cit. (Varne, 1801), p. 14?." might mean.
-fn places_to_look(team: Side, footnote: Str) -> List<Link> {
+fn places_to_look(player: TestPlayer, footnote: Str) -> List<Link> {
   (surname, some(rest)) = footnote.cut_text(", ") else panic("there's no author")
   (title, some(details)) = rest.cut_text(" (") else panic("there's no imprint")
   (imprint, some(page)) = details.trim_suffix(".").cut_text("), p. ") else panic("there's no page")
@@ -21,7 +21,7 @@ fn places_to_look(team: Side, footnote: Str) -> List<Link> {
   // A name may be misspelled, so it's used only if there's no title.
   book = if title == "op. cit." { surname } else { title }
   phrase = "{book} ({imprint.replace("n.p., n.d.", "")})"
-  found = json.decode<Found>(team.get("/editions?q={phrase.percent_encode()}").body).editions
+  found = json.decode<Found>(player.get("/editions?q={phrase.percent_encode()}").body).editions
   editions = found.filter(it => title == "op. cit." or it.title == title)
   pages = Set.of(List.filled_by(10, digit => page.replace("?", "{digit}"))).keys()
   editions.flat_map(it => pages.filter_map(text => Link {
@@ -41,36 +41,36 @@ fn wait_for_van(arrival: fn() -> Reply) -> Reply {
 }
 
 // Photocopies each of those pages, and returns the one that has the quotation.
-fn photocopy(team: Side, places: [Link], topic: Str) -> Link {
-  sent = places.filter(link => team.request_page(link.edition, link.page).status() == 201)
+fn photocopy(player: TestPlayer, places: [Link], topic: Str) -> Link {
+  sent = places.filter(link => player.request_page(link.edition, link.page).status() == 201)
   [found] = sent.filter(
-    link => wait_for_van(() => team.read_page(link.edition, link.page)).contains(topic)
+    link => wait_for_van(() => player.read_page(link.edition, link.page)).contains(topic)
   ) else panic("the footnote doesn't lead to just one page")
   found
 }
 
-fn borrow(team: Side, edition: Int, topic: Str) -> Link {
-  expect team.borrow(edition).status() == 201
-  index = json.decode<Index>(wait_for_van(() => team.get("/editions/{edition}/index")).body)
+fn borrow(player: TestPlayer, edition: Int, topic: Str) -> Link {
+  expect player.borrow(edition).status() == 201
+  index = json.decode<Index>(wait_for_van(() => player.get("/editions/{edition}/index")).body)
   entry = index.entries.first_where(it => it.topic == topic) else panic("it isn't in the index")
   Link { edition, page: entry.page }
 }
 
-fn trace_quotation(team: Side, borrows: Bool) -> List<Link> {
-  clue = team.get("/clue")
+fn trace_quotation(player: TestPlayer, borrows: Bool) -> List<Link> {
+  clue = player.get("/clue")
   topic = "{clue.text_at("quotation").cut(' ').0}"
   var chain = List<Link>(), footnote = clue.text_at("footnote")
   loop {
-    places = places_to_look(team, footnote)
+    places = places_to_look(player, footnote)
     link = if borrows and footnote.contains("?") {
-      borrow(team, places[0].edition, topic)
+      borrow(player, places[0].edition, topic)
     } else {
-      photocopy(team, places, topic)
+      photocopy(player, places, topic)
     }
 
     chain.push(link)
     footnote =
-      json.decode<Page>(team.read_page(link.edition, link.page).body).footnote else return chain
+      json.decode<Page>(player.read_page(link.edition, link.page).body).footnote else return chain
   }
 }
 
@@ -140,7 +140,7 @@ test "a chain through another edition is wrong, and finishing returns a team's b
 }
 
 // Teams that each have the whole chain in hand, and have made the same number of requests.
-fn level_teams(game: Game, names: [Str]) -> (List<Side>, List<Link>) {
+fn level_teams(game: Game, names: [Str]) -> (List<TestPlayer>, List<Link>) {
   chain = trace_quotation(game.add_team("scout"), false)
   teams = names.map(name => game.add_team(name))
   for team in teams {

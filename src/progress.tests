@@ -1,7 +1,9 @@
 import random
 import server/scenarios { day, move_clock }
 import ./catalog { Link }
-import ./scenes { Game, Side, organizer, secret_chain, stray_page, with_server, with_small_hunt }
+import ./scenes {
+  Game, TestPlayer, organizer, secret_chain, stray_page, with_server, with_small_hunt,
+}
 
 with scenarios
 
@@ -73,15 +75,15 @@ test "only an organizer who isn't playing sees the progress, until the solution 
     shown = `{"teams":[{"team":"Team ann","links":0,"status":"searching"}]}`
     expect olga.get(path).body == shown and olga.get("/hunts/nothing/progress").status() == 404
 
-    place = "{game.path}/teams/{ann.id}/players/olga"
-    _ = olga.put(place, "")
+    team_id = ann.team_id()
+    _ = game.add_player(team_id, "olga")
     other_hunt = olga.post("/hunts", body).text_at("id")
     expect olga.get("/hunts/{other_hunt}/progress").body == `{"teams":[]}`
-    _ = olga.delete(place)
+    _ = game.remove_player(team_id, "olga")
     expect olga.get(path).body == shown
 
     // The hunt is upcoming, then running, and then over.
-    _ = olga.put(place, "")
+    _ = game.add_player(team_id, "olga")
     for _ in 0..3 {
       expect olga.get(path).status() == 403 and olga.get(path).text_at("error") == "playing"
       expect ann.get("/progress").status() == 403
@@ -94,9 +96,14 @@ test "only an organizer who isn't playing sees the progress, until the solution 
 }
 
 // A team's row, worked out from its own lists. `reached` keeps the links that they've ever shown.
-fn expected_row(name: Str, team: Side, chain: [Link], edit reached: Set<Link>) -> (Int, Text) {
+fn expected_row(
+  name: Str,
+  player: TestPlayer,
+  chain: [Link],
+  edit reached: Set<Link>,
+) -> (Int, Text) {
   var coming = Set<Link>()
-  (pages, loans) = (team.get("/photocopies"), team.get("/loans"))
+  (pages, loans) = (player.get("/photocopies"), player.get("/loans"))
   for at in 0..pages.int_at("photocopies.size") {
     row = "photocopies.{at}"
     link = Link { edition: pages.int_at("{row}.edition"), page: pages.int_at("{row}.page") }

@@ -2,7 +2,7 @@
 import json
 import tasks
 import server/scenarios { day, kill, move_clock, start, stored_rows }
-import ./scenes { Game, Side, log_in, secret_chain, sign_up, with_small_hunt }
+import ./scenes { Game, TestPlayer, log_in, secret_chain, sign_up, with_small_hunt }
 
 with scenarios
 
@@ -19,7 +19,8 @@ test "a team that hasn't played can be removed, which frees its name and its pla
     ann = game.add_team("ann", "corrin")
     expect ann.request_page(1, 9_999).status() == 400
 
-    expect game.remove_team(ann.id).status() == 204 and game.remove_team(ann.id).status() == 404
+    mistake = ann.team_id()
+    expect game.remove_team(mistake).status() == 204 and game.remove_team(mistake).status() == 404
     for _ in 0..2 {
       expect lists(game) == before and stored_rows("players").size == 1
       expect ann.get("/clue").status() == 403 and ann.get("/clue").text_at("error") == "no_team"
@@ -28,7 +29,7 @@ test "a team that hasn't played can be removed, which frees its name and its pla
     }
 
     id = game.olga.post("{game.path}/teams", `{"name":"Team ann","branch":"dunmere"}`).text_at("id")
-    expect game.olga.put("{game.path}/teams/{id}/players/ann", "").status() == 204
+    expect game.add_player(id, "ann").status() == 204
     expect ann.get("/team").text_at("branch") == "dunmere" and ann.get("/clue").status() == 200
   })
 }
@@ -41,8 +42,8 @@ test "a team that has made a request or an enquiry stays, even if it canceled" {
     expect wrens.enquire([]).status() == 201
 
     before = lists(game)
-    for team in [larks, wrens] {
-      refusal = game.remove_team(team.id)
+    for player in [larks, wrens] {
+      refusal = game.remove_team(player.team_id())
       expect refusal.status() == 409 and refusal.text_at("error") == "has_played"
     }
 
@@ -56,12 +57,12 @@ test "only the organizer removes a team, and only from its own hunt" {
     ann = game.add_team("ann")
     other = game.olga.post("/hunts", `{"name":"April"}`).text_at("id")
     for hunt in [other, "nothing"] {
-      expect game.olga.delete("/hunts/{hunt}/teams/{ann.id}").status() == 404
+      expect game.olga.delete("/hunts/{hunt}/teams/{ann.team_id()}").status() == 404
     }
 
     expect game.remove_team("nothing").status() == 404
     for trainee in [ann.client, sign_up("bo")] {
-      expect trainee.delete("{game.path}/teams/{ann.id}").status() == 403
+      expect trainee.delete("{game.path}/teams/{ann.team_id()}").status() == 403
     }
 
     expect ann.get("/team").status() == 200
@@ -73,12 +74,12 @@ test "a team can be removed before its hunt starts, and after its solution is pu
     olga = log_in("olga")
     hunt = olga.post("/hunts", `{"name":"Later","starts":"2027-03-02T00:00:00Z","day_seconds":60}`)
     game = Game { olga, path: "/hunts/{hunt.text_at("id")}" }
-    (ann, bo) = (game.add_team("ann"), game.add_team("bo"))
-    expect game.remove_team(ann.id).status() == 204
+    (owls, larks) = (game.add_team("ann").team_id(), game.add_team("bo").team_id())
+    expect game.remove_team(owls).status() == 204
 
     move_clock(day)
     expect olga.post("{game.path}/solution", "").status() == 204
-    expect game.remove_team(bo.id).status() == 204
+    expect game.remove_team(larks).status() == 204
     expect olga.get("{game.path}/standings").int_at("standings.size") == 0
   })
 }
@@ -88,6 +89,7 @@ test "when a removal and the team's first move come at once, just one is accepte
   with_small_hunt(() => {
     game = Game.current()
     ann = game.add_team("ann")
+    team_id = ann.team_id()
     (path, body) = each(
       ("/photocopies", `{"edition":1,"page":10}`),
       ("/loans", `{"edition":1}`),
@@ -95,7 +97,7 @@ test "when a removal and the team's first move come at once, just one is accepte
     )
     statuses = simulate(only: [], () => {
       tasks.map_index(2, at => if at == 0 {
-        game.remove_team(ann.id)
+        game.remove_team(team_id)
       } else {
         ann.post(path, body)
       })
@@ -112,8 +114,10 @@ type Move = page | missing_page | borrow | renew | give_back | enquire | submit 
 // There are too few for the hunt to end among them.
 type Steps = List<(Name, Move)> where it.size <= 29
 
+data Entered { id: Text, player: TestPlayer }
+
 // The other teams' rows of the standings, in order, and their loans.
-fn rivals_of(name: Name, teams: Map<Name, Side>, game: Game) -> List<Text> {
+fn rivals_of(name: Name, teams: Map<Name, Entered>, game: Game) -> List<Text> {
   standings = json.parse(game.olga.get("{game.path}/standings").body)
   var seen = List<Text>()
   for row in standings.at("standings").items() {
@@ -121,14 +125,14 @@ fn rivals_of(name: Name, teams: Map<Name, Side>, game: Game) -> List<Text> {
   }
 
   for rival, team in teams {
-    if rival != name { seen.push(team.get("/loans").body) }
+    if rival != name { seen.push(team.player.get("/loans").body) }
   }
 
   seen
 }
 
 // Tries to remove a team, and keeps `teams` as those that are left.
-fn check_removal(game: Game, edit teams: Map<Name, Side>, name: Name, has_played: Bool) {
+fn check_removal(game: Game, edit teams: Map<Name, Entered>, name: Name, has_played: Bool) {
   before = rivals_of(name, teams, game)
   team = teams.get(name) else panic("it has been removed")
   expect game.remove_team(team.id).status() == if has_played { 409 } else { 204 }
@@ -146,18 +150,22 @@ test "whatever teams do, just those that haven't played can be removed, at no co
   set_time_limit(120s)
   with_small_hunt(() => {
     (game, link) = (Game.current(), secret_chain()[0])
-    var teams = Map<Name, Side>(), played = Set<Name>()
-    for name in Name.all { teams[name] = game.add_team(name.name) }
+    var teams = Map<Name, Entered>(), played = Set<Name>()
+    for name in Name.all {
+      player = game.add_team(name.name)
+      teams[name] = Entered { id: player.team_id(), player }
+    }
+
     for (name, move) in steps {
-      team = teams.get(name) else continue
+      player = teams.get(name)?.player else continue
       reply = match move {
-        :page => team.request_page(link.edition, link.page)
-        :missing_page => team.request_page(link.edition, 9_999)
-        :borrow => team.borrow(link.edition)
-        :renew => team.renew(link.edition)
-        :give_back => team.give_back(link.edition)
-        :enquire => team.enquire([])
-        :submit => team.submit([link])
+        :page => player.request_page(link.edition, link.page)
+        :missing_page => player.request_page(link.edition, 9_999)
+        :borrow => player.borrow(link.edition)
+        :renew => player.renew(link.edition)
+        :give_back => player.give_back(link.edition)
+        :enquire => player.enquire([])
+        :submit => player.submit([link])
         :be_removed => {
           check_removal(game, edit teams, name, played.has(name))
           continue

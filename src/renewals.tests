@@ -2,11 +2,11 @@
 // two stops away, and the only copy of N is at Corrin.
 import tasks
 import server/scenarios { day, kill, move_clock, start }
-import ./scenes { Game, Side, log_in, with_hunt }
+import ./scenes { Game, TestPlayer, log_in, with_hunt }
 
 with scenarios
 
-fn with_owls(scene: fn(Game, Side, Int, Int)) {
+fn with_owls(scene: fn(Game, TestPlayer, Int, Int)) {
   with_hunt(() => {
     game = Game.current()
     (f, n) = (game.only_copy_at("alderwick"), game.only_copy_at("corrin"))
@@ -15,8 +15,8 @@ fn with_owls(scene: fn(Game, Side, Int, Int)) {
 }
 
 // The statuses of reading a page of the book, and its index.
-fn reads(team: Side, book: Int) -> (Int, Int) {
-  (team.read_page(book, 1).status(), team.get("/editions/{book}/index").status())
+fn reads(player: TestPlayer, book: Int) -> (Int, Int) {
+  (player.read_page(book, 1).status(), player.get("/editions/{book}/index").status())
 }
 
 test "a book that's renewed on the van arrives as before, and can be read for a week" {
@@ -98,7 +98,7 @@ test "a book that would arrive after the hunt can be renewed, but not read" {
     game.skip_to(30)
     expect reads(owls, n) == (403, 403)
     game.skip_to(31)
-    expect Side { ..owls, client: log_in("owls") }.renew(n).text_at("error") == "hunt_over"
+    expect game.player(log_in("owls")).renew(n).text_at("error") == "hunt_over"
   })
 }
 
@@ -143,7 +143,7 @@ test "when a renewal and a rival's request come at once, the rival waits just a 
 
 // T has copies at Alderwick and Eastholm. On day 1 the Owls borrow and renew the first, and the
 // Larks, who are at Corrin too, borrow the second.
-fn with_two_copies(scene: fn(Game, Side, Side, Int)) {
+fn with_two_copies(scene: fn(Game, TestPlayer, TestPlayer, Int)) {
   with_owls((game, owls, _, _) => {
     (larks, t) = (game.add_team("larks", "corrin"), game.copies_at(["alderwick", "eastholm"]))
     for team in [owls, larks] { _ = team.borrow(t) }
@@ -200,7 +200,7 @@ test "a second rival is sent the other shortened copy on the same day" {
 
 // The Larks renew too, and the Wrens ask for T on day 1. This goes on to day 9, by when the Wrens
 // have been sent the Owls' copy, and the Larks have kept theirs.
-fn with_kept_copy(scene: fn(Game, Side, Int)) {
+fn with_kept_copy(scene: fn(Game, TestPlayer, Int)) {
   with_two_copies((game, owls, larks, t) => {
     _ = larks.renewed(t)
     wrens = game.add_team("wrens", "alderwick")

@@ -1,5 +1,5 @@
 import server/scenarios { Reply, day, kill, move_clock, start }
-import ./scenes { Game, Side, log_in, secret_chain, sign_up, with_hunt, with_small_hunt }
+import ./scenes { Game, log_in, secret_chain, sign_up, with_hunt, with_small_hunt }
 
 with scenarios
 
@@ -52,8 +52,8 @@ test "a move after day 30 is refused, and doesn't publish the solution" {
     expect ann.borrow(1).status() == 201
 
     move_clock(day * 5)
-    player = Side { ..ann, client: log_in("ann") }
-    stranger = Side { ..ann, client: sign_up("bo") }
+    player = game.player(log_in("ann"))
+    stranger = game.player(sign_up("bo"))
     for (member, status, code) in [(player, 409, "hunt_over"), (stranger, 403, "no_team")] {
       for reply in [
         member.request_page(1, 10),

@@ -1,24 +1,24 @@
 // What a repeated Idempotency-Key gets, as README.md gives it.
 import server/scenarios { Reply, start }
-import ./scenes { Game, Side, naming, with_small_hunt }
+import ./scenes { Game, TestPlayer, naming, with_small_hunt }
 
 with scenarios
 
-// Ann plays in two hunts. The scene gets her team in the first, then the second hunt and her team
+// Ann plays in two hunts. The scene gets her in the first, then the second hunt and her team's id
 // in that.
-fn with_two_hunts(scene: fn(Side, Game, Str)) {
+fn with_two_hunts(scene: fn(TestPlayer, Game, Str)) {
   with_small_hunt(() => {
     first = Game.current()
     id = first.olga.post("/hunts", `{"name":"April"}`).text_at("id")
     second = Game { ..first, path: "/hunts/{id}" }
-    (ann, other) = (first.add_team("ann"), second.add_team("bo"))
-    expect second.olga.put("{second.path}/teams/{other.id}/players/ann", "").status() == 204
-    scene(ann, second, other.id)
+    (ann, team_id) = (first.add_team("ann"), second.add_team("bo").team_id())
+    expect second.add_player(team_id, "ann").status() == 204
+    scene(ann, second, team_id)
   })
 }
 
-fn keyed_request(team: Side, page: Int) -> Reply {
-  team.with_key("key-{page}").request_page(1, page)
+fn keyed_request(player: TestPlayer, page: Int) -> Reply {
+  player.with_key("key-{page}").request_page(1, page)
 }
 
 fn is_conflict(reply: Reply, code: Str) -> Bool {
@@ -30,7 +30,7 @@ test "once a player is taken off any team, their earlier keys get already_done" 
     first_reply = keyed_request(ann, 10)
     expect first_reply.status() == 201 and keyed_request(ann, 10).body == first_reply.body
 
-    expect second.olga.delete("{second.path}/teams/{team_id}/players/ann").status() == 204
+    expect second.remove_player(team_id, "ann").status() == 204
     expect is_conflict(keyed_request(ann, 10), "already_done") and ann.requests() == 1
 
     later_reply = keyed_request(ann, 11)
@@ -49,8 +49,8 @@ test "removing a team leaves its players' keys alone" {
 test "a replaced organizer gets none of her earlier replies" {
   with_small_hunt(() => {
     game = Game.current()
-    olga = Side { ..game.add_team("ann"), client: game.olga }
-    expect game.olga.put("{game.path}/teams/{olga.id}/players/olga", "").status() == 204
+    (ann, olga) = (game.add_team("ann"), game.player(game.olga))
+    expect game.add_player(ann.team_id(), "olga").status() == 204
     larks = `{"name":"Larks","branch":"corrin"}`
     expect olga.with_key("larks").post("/teams", larks).status() == 201
     expect keyed_request(olga, 10).status() == 201

@@ -40,8 +40,8 @@ pub fn is_organizer(client: TestClient) -> Bool {
 // A hunt that has begun.
 pub data Game { olga: TestClient, path: Text }
 
-// A team's first player, whose paths are those under the hunt's own.
-pub data Side { id: Text, client: TestClient, hunt_path: Text }
+// A member in one hunt, whose paths are those under the hunt's own. Their moves are their team's.
+pub data TestPlayer { client: TestClient, hunt_path: Text }
 
 fn after_first_hunt(scene: fn()) {
   expect organizer().post("/hunts", `{"name":"March"}`).status() == 201
@@ -82,12 +82,30 @@ pub fn stray_page(chain: [Link], page: Int = 10) -> Link {
   Link { edition, page }
 }
 
-pub fn Game.add_team(self, name: Str, branch: Str = "alderwick") -> Side {
+// That member in this hunt. It doesn't put them on a team.
+pub fn Game.player(self, client: TestClient) -> TestPlayer {
+  TestPlayer { client, hunt_path: @path }
+}
+
+// Enters "Team NAME", and returns its first player, who is a new member of that name.
+pub fn Game.add_team(self, name: Str, branch: Str = "alderwick") -> TestPlayer {
   client = sign_up(name)
   team = json.object().put("name", "Team {name}").put("branch", branch).finish()
   id = @olga.post("{@path}/teams", team).text_at("id")
-  expect @olga.put("{@path}/teams/{id}/players/{name}", "").status() == 204
-  Side { id, client, hunt_path: @path }
+  expect @add_player(id, name).status() == 204
+  @player(client)
+}
+
+pub fn Game.player_path(self, team_id: Str, name: Str) -> Text {
+  "{@path}/teams/{team_id}/players/{name}"
+}
+
+pub fn Game.add_player(self, team_id: Str, name: Str) -> Reply {
+  @olga.put(@player_path(team_id, name), "")
+}
+
+pub fn Game.remove_player(self, team_id: Str, name: Str) -> Reply {
+  @olga.delete(@player_path(team_id, name))
 }
 
 pub fn Game.remove_team(self, id: Str) -> Reply { @olga.delete("{@path}/teams/{id}") }
@@ -118,43 +136,47 @@ pub fn Game.progress(self) -> List<Text> {
   })
 }
 
-pub fn Side.get(self, path: Str) -> Reply { @client.get("{@hunt_path}{path}") }
+pub fn TestPlayer.get(self, path: Str) -> Reply { @client.get("{@hunt_path}{path}") }
 
-pub fn Side.post(self, path: Str, body: Str) -> Reply { @client.post("{@hunt_path}{path}", body) }
-
-pub fn Side.with_key(self, key: Str) -> Side {
-  Side { ..self, client: @client.with_header("idempotency-key", key) }
+pub fn TestPlayer.post(self, path: Str, body: Str) -> Reply {
+  @client.post("{@hunt_path}{path}", body)
 }
 
-pub fn Side.requests(self) -> Int { @get("/team").int_at("requests") }
+pub fn TestPlayer.with_key(self, key: Str) -> TestPlayer {
+  TestPlayer { ..self, client: @client.with_header("idempotency-key", key) }
+}
 
-pub fn Side.request_page(self, edition: Int, page: Int) -> Reply {
+pub fn TestPlayer.team_id(self) -> Text { @get("/team").text_at("id") }
+
+pub fn TestPlayer.requests(self) -> Int { @get("/team").int_at("requests") }
+
+pub fn TestPlayer.request_page(self, edition: Int, page: Int) -> Reply {
   @post("/photocopies", json.object().put("edition", edition).put("page", page).finish())
 }
 
-pub fn Side.request_pages(self, links: [Link]) {
+pub fn TestPlayer.request_pages(self, links: [Link]) {
   for link in links {
     expect @request_page(link.edition, link.page).status() == 201
   }
 }
 
 // Makes that many requests for pages that lead nowhere.
-pub fn Side.waste_requests(self, count: Size, chain: [Link]) {
+pub fn TestPlayer.waste_requests(self, count: Size, chain: [Link]) {
   @request_pages(List.filled_by(count, at => stray_page(chain, at + 1)))
 }
 
-pub fn Side.read_page(self, edition: Int, page: Int) -> Reply {
+pub fn TestPlayer.read_page(self, edition: Int, page: Int) -> Reply {
   @get("/editions/{edition}/pages/{page}")
 }
 
-pub fn Side.borrow(self, edition: Int) -> Reply {
+pub fn TestPlayer.borrow(self, edition: Int) -> Reply {
   @post("/loans", json.object().put("edition", edition).finish())
 }
 
-pub fn Side.renew(self, edition: Int) -> Reply { @post("/loans/{edition}/renewal", "") }
+pub fn TestPlayer.renew(self, edition: Int) -> Reply { @post("/loans/{edition}/renewal", "") }
 
 // A loan with the days that it arrives and is due, as "in_transit from corrin, 4 to 8".
-fn Side.describe(self, loan: json.Node) -> Text {
+fn TestPlayer.describe(self, loan: json.Node) -> Text {
   status = loan.at("status").text()
   if status == "waiting" { return status }
 
@@ -169,7 +191,7 @@ fn Side.describe(self, loan: json.Node) -> Text {
 }
 
 // The team's loan of that edition, as its list shows it.
-pub fn Side.loan(self, edition: Int) -> Text? {
+pub fn TestPlayer.loan(self, edition: Int) -> Text? {
   list = json.parse(@get("/loans").body)
   for loan in list.at("loans").items() {
     if loan.at("edition").int() == edition { return @describe(loan) }
@@ -179,7 +201,7 @@ pub fn Side.loan(self, edition: Int) -> Text? {
 }
 
 // Renews a loan, which has to succeed, and returns what both the reply and the team's list show.
-pub fn Side.renewed(self, edition: Int) -> Text {
+pub fn TestPlayer.renewed(self, edition: Int) -> Text {
   reply = @renew(edition)
   expect reply.status() == 200 and reply.int_at("edition") == edition
   shown = @describe(json.parse(reply.body).root())
@@ -187,16 +209,16 @@ pub fn Side.renewed(self, edition: Int) -> Text {
   shown
 }
 
-pub fn Side.give_back(self, edition: Int) -> Reply {
+pub fn TestPlayer.give_back(self, edition: Int) -> Reply {
   @client.delete("{@hunt_path}/loans/{edition}")
 }
 
-pub fn Side.submit(self, chain: [Link]) -> Reply {
+pub fn TestPlayer.submit(self, chain: [Link]) -> Reply {
   @post("/submissions", "\{\"chain\":{json.encode(chain)}}")
 }
 
-pub fn Side.enquire(self, chain: [Link]) -> Reply {
+pub fn TestPlayer.enquire(self, chain: [Link]) -> Reply {
   @post("/enquiries", "\{\"chain\":{json.encode(chain)}}")
 }
 
-pub fn Side.enquiries(self) -> Int { @get("/team").int_at("enquiries") }
+pub fn TestPlayer.enquiries(self) -> Int { @get("/team").int_at("enquiries") }

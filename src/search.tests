@@ -1,7 +1,7 @@
 import server/scenarios { kill, start }
 import ./footnotes
 import ./invention
-import ./scenes { Game, Side, with_hunt }
+import ./scenes { Game, TestPlayer, with_hunt }
 
 with scenarios
 
@@ -41,17 +41,17 @@ test "the catalog comes in pages, and is the same after a crash" {
   })
 }
 
-fn search_for(team: Side, phrase: Str, paging: Str = "") -> Found {
-  json.decode<Found>(team.get("/editions?q={phrase.percent_encode()}{paging}").body)
+fn search_for(player: TestPlayer, phrase: Str, paging: Str = "") -> Found {
+  json.decode<Found>(player.get("/editions?q={phrase.percent_encode()}{paging}").body)
 }
 
 // A printed footnote's author, title and imprint.
 fn without_page(footnote: Str) -> Text { footnote.cut_text(", p. ").0 }
 
 // The edition that the clue cites, picked out of the whole catalog.
-fn cited_by_clue(team: Side) -> Record {
-  footnote = team.get("/clue").text_at("footnote")
-  [cited] = search_for(team, "", "&limit=500").editions
+fn cited_by_clue(player: TestPlayer) -> Record {
+  footnote = player.get("/clue").text_at("footnote")
+  [cited] = search_for(player, "", "&limit=500").editions
       .filter(it => footnote.contains(", {it.title} ({it.place}, {it.year})"))
     else panic("the clue doesn't cite just one edition")
   cited

@@ -1,5 +1,5 @@
 import server/scenarios { anonymous, as_user, becomes_true, stored_rows }
-import ./scenes { Game, Side, sign_up, with_hunt, with_small_hunt }
+import ./scenes { Game, sign_up, with_hunt, with_small_hunt }
 
 with scenarios
 
@@ -7,14 +7,13 @@ test "a trainee plays for one team in a hunt, until the organizer moves them" {
   with_hunt(() => {
     game = Game.current()
     (ann, bo) = (game.add_team("ann"), game.add_team("bo", "corrin"))
-    with_ann = "{game.path}/teams/{ann.id}/players/bo"
-    expect game.olga.put(with_ann, "").text_at("error") == "on_another_team"
-    expect game.olga.delete(with_ann).status() == 404
+    expect game.add_player(ann.team_id(), "bo").text_at("error") == "on_another_team"
+    expect game.remove_player(ann.team_id(), "bo").status() == 404
     expect bo.get("/team").text_at("branch") == "corrin"
 
-    expect game.olga.delete("{game.path}/teams/{bo.id}/players/bo").status() == 204
+    expect game.remove_player(bo.team_id(), "bo").status() == 204
     expect bo.get("/team").text_at("error") == "no_team"
-    expect game.olga.put(with_ann, "").status() == 204
+    expect game.add_player(ann.team_id(), "bo").status() == 204
     expect bo.get("/team").json_at("players") == `["ann","bo"]`
   })
 }
@@ -23,11 +22,11 @@ test "what a player requested stays with the team that they leave" {
   with_small_hunt(() => {
     game = Game.current()
     (bo, cy) = (game.add_team("bo"), game.add_team("cy"))
-    ann = Side { ..bo, client: sign_up("ann") }
-    expect game.olga.put("{game.path}/teams/{bo.id}/players/ann", "").status() == 204
+    ann = game.player(sign_up("ann"))
+    expect game.add_player(bo.team_id(), "ann").status() == 204
     expect ann.request_page(1, 10).status() == 201
-    expect game.olga.delete("{game.path}/teams/{bo.id}/players/ann").status() == 204
-    expect game.olga.put("{game.path}/teams/{cy.id}/players/ann", "").status() == 204
+    expect game.remove_player(bo.team_id(), "ann").status() == 204
+    expect game.add_player(cy.team_id(), "ann").status() == 204
 
     game.skip_to(3)
     refusal = ann.read_page(1, 10)
@@ -44,8 +43,8 @@ test "a team needs a name of its own, and its players need accounts" {
     twin = `{"name":"TEAM ANN","branch":"corrin"}`
     expect game.olga.post("{game.path}/teams", twin).text_at("error") == "name_taken"
     expect game.olga.post("/hunts/nothing/teams", twin).status() == 404
-    expect game.olga.put("{game.path}/teams/{ann.id}/players/nobody", "").status() == 404
-    expect sign_up("cy").put("{game.path}/teams/{ann.id}/players/cy", "").status() == 403
+    expect game.add_player(ann.team_id(), "nobody").status() == 404
+    expect sign_up("cy").put(game.player_path(ann.team_id(), "cy"), "").status() == 403
   })
 }
 
@@ -61,13 +60,12 @@ test "someone who closes their account leaves their team" {
 test "a trainee who joined under an email address can be put on a team, and taken off it" {
   with_hunt(() => {
     game = Game.current()
-    team = game.add_team("ann")
-    bo = Side { ..team, client: sign_up("bo@library.org") }
-    place = "{game.path}/teams/{team.id}/players/bo@library.org"
-    expect game.olga.put(place, "").status() == 204
+    team_id = game.add_team("ann").team_id()
+    bo = game.player(sign_up("bo@library.org"))
+    expect game.add_player(team_id, "bo@library.org").status() == 204
     expect bo.get("/team").json_at("players") == `["ann","bo@library.org"]`
 
-    expect game.olga.delete(place).status() == 204
+    expect game.remove_player(team_id, "bo@library.org").status() == 204
     expect bo.get("/team").text_at("error") == "no_team"
   })
 }
@@ -88,18 +86,17 @@ type Pieces = List<Piece> where 1 <= it.size <= 4
 test "whatever name a trainee can join under, the organizer can pick them by it" (pieces: Pieces) {
   with_small_hunt(() => {
     game = Game.current()
-    team = game.add_team("ann")
+    team_id = game.add_team("ann").team_id()
     start = pieces.map(piece => piece.text).join("")
     for name in [start, "{start}@library.org"] {
       login = json.object().put("name", name).put("password", "a long password").finish()
       joined = anonymous().post("/join", login)
       if joined.status() == 400 and joined.text_at("error") == "bad_name" { continue }
 
-      trainee = Side { ..team, client: as_user("trainee").with_login(joined) }
-      place = "{game.path}/teams/{team.id}/players/{name.percent_encode()}"
-      expect game.olga.put(place, "").status() == 204
-      expect trainee.get("/team").text_at("id") == team.id
-      expect game.olga.delete(place).status() == 204
+      trainee = game.player(as_user("trainee").with_login(joined))
+      expect game.add_player(team_id, name.percent_encode()).status() == 204
+      expect trainee.get("/team").text_at("id") == team_id
+      expect game.remove_player(team_id, name.percent_encode()).status() == 204
       expect trainee.get("/team").text_at("error") == "no_team"
     }
   })
