@@ -17,8 +17,7 @@ fn answers(player: TestPlayer) -> List<(Int, Link?)> {
 }
 
 test "an enquiry is counted apart from requests, and only for the team that made it" {
-  with_small_hunt(() => {
-    game = Game.current()
+  with_small_hunt(game => {
     (owls, rivals) = (game.add_team("owls"), game.add_team("rivals"))
     reply = owls.enquire([])
     expect reply.status() == 201
@@ -38,8 +37,8 @@ test "an enquiry is counted apart from requests, and only for the team that made
 }
 
 test "an enquiry has up to 100 links, each to a page that has reached the team" {
-  with_small_hunt(() => {
-    ann = Game.current().add_team("ann")
+  with_small_hunt(game => {
+    ann = game.add_team("ann")
     (photocopied, borrowed) = (Link { edition: 1, page: 10 }, Link { edition: 2, page: 10 })
     _ = (ann.request_page(1, 10), ann.borrow(2))
     move_clock(day * 2 - 1m)
@@ -59,8 +58,7 @@ test "an enquiry has up to 100 links, each to a page that has reached the team" 
 }
 
 test "the first refusal that applies is the one that's given, and each is free" {
-  with_small_hunt(() => {
-    game = Game.current()
+  with_small_hunt(game => {
     (ann, bo, chain) = (game.add_team("ann"), game.add_team("bo"), secret_chain())
     lacking: List<Link> = [stray_page(chain)]
     for team in [ann, bo] { team.request_pages(chain) }
@@ -87,9 +85,7 @@ test "the first refusal that applies is the one that's given, and each is free" 
 
 test "the librarian is there only while the hunt runs, and only for players" {
   with_server(() => {
-    _ = organizer()
-      .post("/hunts", `{"name":"Soon","starts":"2027-03-01T10:00:00Z","day_seconds":60}`)
-    game = Game.current()
+    game = Game.create_upcoming(organizer())
     (ann, olga) = (game.add_team("ann"), game.player(game.olga))
     expect ann.enquire([]).text_at("error") == "not_started"
     expect ann.get("/enquiries").text_at("error") == "not_started"
@@ -106,8 +102,8 @@ test "the librarian is there only while the hunt runs, and only for players" {
 }
 
 test "an enquiry costs 8 points, though the team finishes before its answer comes" {
-  with_small_hunt(() => {
-    (wrens, chain) = (Game.current().add_team("wrens"), secret_chain())
+  with_small_hunt(game => {
+    (wrens, chain) = (game.add_team("wrens"), secret_chain())
     wrens.request_pages(chain)
     wrens.waste_requests(18, chain)
 
@@ -126,8 +122,8 @@ test "an enquiry costs 8 points, though the team finishes before its answer come
 }
 
 test "setting the clock back doesn't get a team a second enquiry in a day" {
-  with_small_hunt(() => {
-    ann = Game.current().add_team("ann")
+  with_small_hunt(game => {
+    ann = game.add_team("ann")
     _ = ann.request_page(1, 10)
     move_clock(day * 4)
     expect ann.enquire([]).status() == 201
@@ -138,8 +134,7 @@ test "setting the clock back doesn't get a team a second enquiry in a day" {
 }
 
 test "when teammates send different enquiries at once, one is accepted and paid for" {
-  with_small_hunt(() => {
-    game = Game.current()
+  with_small_hunt(game => {
     ann = game.add_team("ann")
     teammates = [ann, game.player(scenes.sign_up("bo"))]
     _ = game.add_player(ann.team_id(), "bo")
@@ -164,8 +159,7 @@ test "when teammates send different enquiries at once, one is accepted and paid 
 }
 
 test "an answer arrives at the start of the next day, for the team that asked, with no page" {
-  with_small_hunt(() => {
-    game = Game.current()
+  with_small_hunt(game => {
     (owls, rivals, chain) = (game.add_team("owls"), game.add_team("rivals"), secret_chain())
     move_clock(20h)
     reply = owls.enquire([])
@@ -182,8 +176,8 @@ test "an answer arrives at the start of the next day, for the team that asked, w
 }
 
 test "an answer counts the links that are right from the first, and names the next" {
-  with_small_hunt(() => {
-    (larks, chain) = (Game.current().add_team("larks"), secret_chain())
+  with_small_hunt(game => {
+    (larks, chain) = (game.add_team("larks"), secret_chain())
     (a, b, c, x) = (chain[0], chain[1], chain[2], stray_page(chain))
     larks.request_pages([a, b, x])
 
@@ -208,8 +202,7 @@ test "an answer counts the links that are right from the first, and names the ne
 }
 
 test "an answer about the whole chain names no link, and doesn't finish the hunt" {
-  with_small_hunt(() => {
-    game = Game.current()
+  with_small_hunt(game => {
     (ann, chain) = (game.add_team("ann"), secret_chain())
     too_long = chain + [stray_page(chain)]
     ann.request_pages(too_long)
@@ -228,8 +221,7 @@ test "an answer about the whole chain names no link, and doesn't finish the hunt
 }
 
 test "a team can follow the librarian alone, whose citations are the solution's, ungarbled" {
-  with_small_hunt(() => {
-    game = Game.current()
+  with_small_hunt(game => {
     ann = game.add_team("ann")
     var work = List<Link>(), citations = List<Text>()
     for at in 0..7 {

@@ -1,5 +1,5 @@
 import server/scenarios { day, move_clock }
-import ./scenes { Game, organizer, sign_up, with_hunt, with_server, with_small_server }
+import ./scenes { organizer, sign_up, with_hunt, with_server, with_small_server }
 
 with scenarios
 
@@ -43,8 +43,8 @@ test "a hunt is upcoming, then runs, and then is over" {
 }
 
 test "a hunt doesn't go back when the clock does" {
-  with_hunt(() => {
-    ann = Game.current().add_team("ann")
+  with_hunt(game => {
+    ann = game.add_team("ann")
     move_clock(-1h)
     expect ann.get("/clue").status() == 200
 

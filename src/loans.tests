@@ -17,8 +17,7 @@ fn rare_book(game: Game) -> (Int, Text) {
 fn status(player: TestPlayer) -> Text { player.get("/loans").text_at("loans.0.status") }
 
 test "a book can be read from when it arrives until it's due, and only by its borrower" {
-  with_hunt(() => {
-    game = Game.current()
+  with_hunt(game => {
     (book, home) = rare_book(game)
     (ann, bo) = (game.add_team("ann", home), game.add_team("bo", home))
     expect ann.borrow(book).text_at("from") == home
@@ -42,8 +41,7 @@ test "a book can be read from when it arrives until it's due, and only by its bo
 }
 
 test "a waiting rival is sent the book within a week, even if the server was down" {
-  with_hunt(() => {
-    game = Game.current()
+  with_hunt(game => {
     (book, home) = rare_book(game)
     (ann, bo) = (game.add_team("ann", home), game.add_team("bo", home))
     _ = ann.borrow(book)
@@ -66,8 +64,7 @@ test "a waiting rival is sent the book within a week, even if the server was dow
 }
 
 test "a book that's returned early goes to the next team at once" {
-  with_hunt(() => {
-    game = Game.current()
+  with_hunt(game => {
     (book, _) = rare_book(game)
     (ann, bo) = (game.add_team("ann"), game.add_team("bo"))
     expect bo.give_back(book).status() == 404 and ann.borrow(9_999).status() == 404
@@ -80,8 +77,7 @@ test "a book that's returned early goes to the next team at once" {
 }
 
 test "when three teams ask for one copy at once, one is sent it and two wait" {
-  with_small_hunt(() => {
-    game = Game.current()
+  with_small_hunt(game => {
     (book, _) = rare_book(game)
     teams = ["ann", "bo", "cy"].map(name => game.add_team(name))
     _ = simulate(only: [], () => tasks.map_index(3, at => teams[at].borrow(book)))

@@ -4,12 +4,12 @@ import server/access_test { Customer }
 import server/request_search
 import server/scenarios { Reply, day, move_clock, served_routes, wait }
 import ./catalog { Link }
-import ./scenes { Game, TestPlayer, sign_up, with_hunt, with_small_hunt }
+import ./scenes { Game, TestPlayer, organizer, sign_up, with_hunt, with_small_hunt }
 import ./words
 
 // A customer is a team here, and all of them play in the same hunt.
 fn set_up_customer(name: Str) -> Customer {
-  game = Game.current()
+  game = Game.oldest(organizer())
   player = game.add_team(name)
   spare = sign_up("{name}2")
   spare_place = game.player_path(player.team_id(), "{name}2")
@@ -43,7 +43,7 @@ fn set_up_customer(name: Str) -> Customer {
 
 test "each route keeps teams apart" with scenarios {
   set_time_limit(5m)
-  access_test.run(with_hunt, set_up_customer, [
+  access_test.run(scene => with_hunt(_ => scene()), set_up_customer, [
     :shared("GET /hunts"),
     :shared("GET /hunts/:hunt"),
     :shared_reply("GET /hunts/:hunt/clue"),
@@ -57,11 +57,11 @@ test "each route keeps teams apart" with scenarios {
 // This fails if a generated request breaks a rule in rules.stet, causes a panic or gets a 500.
 test "no sequence of requests breaks a rule" (seed: request_search.Seed) with scenarios {
   set_time_limit(5m)
-  request_search.run(with_small_hunt, seed, set_up_customer)
+  request_search.run(scene => with_small_hunt(_ => scene()), seed, set_up_customer)
 }
 
 test "an old session needs the password to delete the account" with scenarios {
-  with_hunt(() => {
+  with_hunt(_ => {
     ann = sign_up("ann")
     wait(day)
     expect ann.delete("/me").status() == 403
@@ -79,8 +79,8 @@ fn send_request(player: TestPlayer, number: Int) -> Reply {
 test "whatever fails, a team is charged for just what it gets, and a retry costs nothing more"
     with scenarios {
   set_time_limit(120s)
-  with_hunt(() => {
-    ann = Game.current().add_team("ann")
+  with_hunt(game => {
+    ann = game.add_team("ann")
     replies = simulate(() => tasks.map_index(3, number => send_request(ann, number)))
     saved =
       ann.get("/photocopies").int_at("photocopies.size") + ann.get("/loans").int_at("loans.size")
@@ -93,8 +93,8 @@ test "whatever fails, a team is charged for just what it gets, and a retry costs
 
 test "whatever fails, a team pays for an enquiry only if it's saved, and only once" with scenarios {
   set_time_limit(120s)
-  with_small_hunt(() => {
-    ann = Game.current().add_team("ann").with_key("key")
+  with_small_hunt(game => {
+    ann = game.add_team("ann").with_key("key")
     reply = simulate(() => ann.enquire([]))
     saved = ann.get("/enquiries").int_at("enquiries.size")
     expect ann.enquiries() == saved and (saved == 1 or reply.end is not :status(201))
@@ -117,8 +117,7 @@ fn reads_under_hunt() -> List<Text> {
 }
 
 test "a rival can't tell which books a team is after" with scenarios {
-  with_hunt(() => {
-    game = Game.current()
+  with_hunt(game => {
     (ann, bo) = (game.add_team("ann"), game.add_team("bo"))
     paths = reads_under_hunt()
     expect paths.has("/editions/1/pages/10") and paths.size >= 10
@@ -133,8 +132,7 @@ test "a rival can't tell which books a team is after" with scenarios {
 
 // The proofs in secrecy.stet trust each route to pass the real caller and time.
 test "no read shows a quotation before its page has arrived" with scenarios {
-  with_hunt(() => {
-    game = Game.current()
+  with_hunt(game => {
     ann = game.add_team("ann")
     expect ann.request_page(1, 10).status() == 201 and ann.borrow(1).status() == 201
     expect ann.enquire([]).status() == 201

@@ -14,8 +14,7 @@ fn try_name(game: Game, name: Str) -> List<Reply> {
 }
 
 test "a name with a control character or a line break is refused" {
-  with_small_hunt(() => {
-    game = Game.current()
+  with_small_hunt(game => {
     for name in [
       `"Owls\u0000"`,
       `"\u0000"`,
@@ -35,8 +34,7 @@ test "a name with a control character or a line break is refused" {
 }
 
 test "a name may have accents, other scripts and joined emoji" {
-  with_small_hunt(() => {
-    game = Game.current()
+  with_small_hunt(game => {
     for name in [`"Café Society"`, `"Совы"`, `"\ud83d\udc69\u200d\ud83d\udcbb"`] {
       expect try_name(game, name).all(reply => reply.status() == 201)
     }
@@ -44,8 +42,7 @@ test "a name may have accents, other scripts and joined emoji" {
 }
 
 test "a name may have 200 bytes, and no more" {
-  with_small_hunt(() => {
-    game = Game.current()
+  with_small_hunt(game => {
     for (letter, most) in [("a", 200), ("é", 100)] {
       expect try_name(game, json.quote(letter.repeat(most))).all(it => it.status() == 201)
       expect try_name(game, json.quote(letter.repeat(most + 1))).all(it => it.status() == 400)
@@ -71,15 +68,13 @@ test "a name is refused for just the control characters and line breaks, whereve
   drawn: Char,
 ) {
   set_time_limit(120s)
-  with_small_hunt(() => {
-    game = Game.current()
+  with_small_hunt(game => {
     for name in ["{drawn}1", "2{drawn}2", "three{drawn}"] { check_char(game, drawn, name) }
   })
 }
 
 test "the ranges of characters that are refused end where they should" {
-  with_small_hunt(() => {
-    game = Game.current()
+  with_small_hunt(game => {
     for code in edges {
       char = Char.of(code) else panic("each is a character")
       check_char(game, char, "Owls{char}{code}")

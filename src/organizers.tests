@@ -23,8 +23,7 @@ fn try_organizing(client: TestClient, game: Game, team_id: Str, idle_id: Str) ->
 }
 
 test "a replaced organizer is an ordinary member, who keeps her place on a team" {
-  with_small_hunt(() => {
-    game = Game.current()
+  with_small_hunt(game => {
     (owls, idle) = (game.add_team("ann").team_id(), game.add_team("bo").team_id())
     expect game.add_player(owls, "olga").status() == 204
 
@@ -41,7 +40,7 @@ test "a replaced organizer is an ordinary member, who keeps her place on a team"
 }
 
 test "a start that names no organizer changes nobody's role" {
-  with_small_hunt(() => {
+  with_small_hunt(_ => {
     (olga, ann) = (log_in("olga"), sign_up("ann"))
     start(naming("otto"))
     otto = log_in("otto")
@@ -54,8 +53,7 @@ test "a start that names no organizer changes nobody's role" {
 }
 
 test "on every route, a replaced organizer gets what a trainee does" {
-  with_small_hunt(() => {
-    game = Game.current()
+  with_small_hunt(game => {
     (team_id, trainee) = (game.add_team("ann").team_id(), sign_up("bo"))
     start(naming("otto"))
     routes = served_routes().filter(((_, pattern)) => pattern.starts_with("/hunts"))
@@ -180,8 +178,7 @@ test "a closed account that a start has named is never made again" {
 }
 
 test "a closed trainee's name that no start has used makes a new organizer, who's on no team" {
-  with_small_hunt(() => {
-    game = Game.current()
+  with_small_hunt(game => {
     expect game.add_team("ann").client.delete("/me").status() == 204
 
     start_with("ann", "a new password")

@@ -5,8 +5,7 @@ import ./scenes { Game, organizer, with_hunt, with_server, with_small_hunt }
 with scenarios
 
 test "a page arrives in two days, for the team that asked, from the edition that it named" {
-  with_hunt(() => {
-    game = Game.current()
+  with_hunt(game => {
     (ann, bo) = (game.add_team("ann"), game.add_team("bo"))
     expect ann.request_page(1, 10).text_at("status") == "in_transit"
 
@@ -23,8 +22,8 @@ test "a page arrives in two days, for the team that asked, from the edition that
 }
 
 test "a refused request costs nothing" {
-  with_hunt(() => {
-    ann = Game.current().add_team("ann")
+  with_hunt(game => {
+    ann = game.add_team("ann")
     last_page = ann.get("/editions/1").int_at("pages")
     expect ann.request_page(1, last_page).status() == 201
     expect ann.request_page(1, last_page).text_at("error") == "already_requested"
@@ -38,9 +37,7 @@ test "a refused request costs nothing" {
 
 test "the clue and the vans wait for the start, and stop at the end" {
   with_server(() => {
-    _ = organizer()
-      .post("/hunts", `{"name":"Soon","starts":"2027-03-01T10:00:00Z","day_seconds":60}`)
-    ann = Game.current().add_team("ann")
+    ann = Game.create_upcoming(organizer()).add_team("ann")
     expect ann.get("/clue").text_at("error") == "not_started"
     expect ann.request_page(1, 10).text_at("error") == "not_started"
 
@@ -53,8 +50,8 @@ test "the clue and the vans wait for the start, and stop at the end" {
 }
 
 test "when teammates ask for a page at once, the team is charged once" {
-  with_small_hunt(() => {
-    ann = Game.current().add_team("ann")
+  with_small_hunt(game => {
+    ann = game.add_team("ann")
     statuses = simulate(only: [], () => tasks.map_index(3, _ => ann.request_page(1, 10).status()))
     expect statuses.sorted() == [201, 409, 409] and ann.requests() == 1
   })

@@ -81,8 +81,7 @@ test "a team can follow a hunt to its source" (borrows: Bool, logins: Logins) {
   set_time_limit(120s)
   with_server(() => {
     for _ in 0..logins { _ = organizer() }
-    _ = organizer().post("/hunts", `{"name":"March"}`)
-    ann = Game.current().add_team("ann")
+    ann = Game.create(organizer()).add_team("ann")
     chain = trace_quotation(ann, borrows)
     expect ann.submit(chain).json_at("correct") == "true"
     expect ann.get("/standings").int_at("standings.0.solved_on_day")
@@ -91,8 +90,7 @@ test "a team can follow a hunt to its source" (borrows: Bool, logins: Logins) {
 }
 
 test "a team that hoards every book in the chain can't stop a rival" {
-  with_hunt(() => {
-    game = Game.current()
+  with_hunt(game => {
     (ann, bo) = (game.add_team("ann"), game.add_team("bo"))
     chain = trace_quotation(ann, false)
     for link in chain { expect ann.borrow(link.edition).status() == 201 }
@@ -102,8 +100,7 @@ test "a team that hoards every book in the chain can't stop a rival" {
 }
 
 test "a chain through another edition is wrong, and finishing returns a team's books" {
-  with_hunt(() => {
-    game = Game.current()
+  with_hunt(game => {
     (ann, bo, cy) = (game.add_team("ann"), game.add_team("bo"), game.add_team("cy"))
     chain = trace_quotation(ann, false)
 
@@ -154,8 +151,8 @@ fn level_teams(game: Game, names: [Str]) -> (List<TestPlayer>, List<Link>) {
 }
 
 test "the first to finish wins a tie, though the clock is then set back" {
-  with_hunt(() => {
-    (teams, chain) = level_teams(Game.current(), ["first", "second"])
+  with_hunt(game => {
+    (teams, chain) = level_teams(game, ["first", "second"])
     move_clock(2h)
     points = teams[0].submit(chain).int_at("points")
 

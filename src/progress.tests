@@ -8,8 +8,7 @@ import ./scenes {
 with scenarios
 
 test "a team's links stop at the first gap, and it's waiting only for what would fill it" {
-  with_small_hunt(() => {
-    game = Game.current()
+  with_small_hunt(game => {
     (ann, chain) = (game.add_team("ann"), secret_chain())
     ann.request_pages([chain[0], chain[1], chain[3]])
     move_clock(day * 2 - 1m)
@@ -38,8 +37,8 @@ test "a team's links stop at the first gap, and it's waiting only for what would
 }
 
 test "the progress lists the fewest links first, then by name, and stays as day 30 ended" {
-  with_small_hunt(() => {
-    (game, chain) = (Game.current(), secret_chain())
+  with_small_hunt(game => {
+    chain = secret_chain()
     [ed, di, cy, bo, al] =
       ["ed", "di", "cy", "bo", "al"].map(name => game.add_team(name)) else panic("there are five")
     for team in [al, bo] { team.request_pages(chain) }
@@ -62,23 +61,21 @@ test "the progress lists the fewest links first, then by name, and stays as day 
     ]
 
     move_clock(day * 20)
-    expect Game.current().progress() == on_day_30
+    expect game.with_new_session().progress() == on_day_30
   })
 }
 
 test "only an organizer who isn't playing sees the progress, until the solution is published" {
   with_server(() => {
-    body = `{"name":"Soon","starts":"2027-03-01T10:00:00Z","day_seconds":60}`
-    _ = organizer().post("/hunts", body)
-    game = Game.current()
+    game = Game.create_upcoming(organizer())
     (olga, path, ann) = (game.olga, "{game.path}/progress", game.add_team("ann"))
     shown = `{"teams":[{"team":"Team ann","links":0,"status":"searching"}]}`
     expect olga.get(path).body == shown and olga.get("/hunts/nothing/progress").status() == 404
 
     team_id = ann.team_id()
     _ = game.add_player(team_id, "olga")
-    other_hunt = olga.post("/hunts", body).text_at("id")
-    expect olga.get("/hunts/{other_hunt}/progress").body == `{"teams":[]}`
+    other_hunt = Game.create_upcoming(olga)
+    expect olga.get("{other_hunt.path}/progress").body == `{"teams":[]}`
     _ = game.remove_player(team_id, "olga")
     expect olga.get(path).body == shown
 
@@ -124,8 +121,8 @@ fn expected_row(
 
 test "whatever rivals request and cancel, the progress agrees with their own lists" (seed: i128) {
   set_time_limit(120s)
-  with_small_hunt(() => {
-    (game, chain, names) = (Game.current(), secret_chain(), ["ann", "bo", "cy"])
+  with_small_hunt(game => {
+    (chain, names) = (secret_chain(), ["ann", "bo", "cy"])
     teams = names.map(name => game.add_team(name))
     var rng = random.new(seed), reached = List.filled(3, Set<Link>()), rows = List<(Int, Text)>()
     for today in 1..=30 {
@@ -148,6 +145,6 @@ test "whatever rivals request and cancel, the progress agrees with their own lis
     }
 
     move_clock(day * 7)
-    expect Game.current().progress() == rows.sorted().map(row => row.1)
+    expect game.with_new_session().progress() == rows.sorted().map(row => row.1)
   })
 }

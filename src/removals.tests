@@ -2,7 +2,9 @@
 import json
 import tasks
 import server/scenarios { day, kill, move_clock, start, stored_rows }
-import ./scenes { Game, TestPlayer, log_in, secret_chain, sign_up, with_small_hunt }
+import ./scenes {
+  Game, TestPlayer, organizer, secret_chain, sign_up, with_small_hunt, with_small_server,
+}
 
 with scenarios
 
@@ -12,8 +14,7 @@ fn lists(game: Game) -> List<Text> {
 }
 
 test "a team that hasn't played can be removed, which frees its name and its players" {
-  with_small_hunt(() => {
-    game = Game.current()
+  with_small_hunt(game => {
     _ = game.add_team("bo")
     before = lists(game)
     ann = game.add_team("ann", "corrin")
@@ -35,8 +36,7 @@ test "a team that hasn't played can be removed, which frees its name and its pla
 }
 
 test "a team that has made a request or an enquiry stays, even if it canceled" {
-  with_small_hunt(() => {
-    game = Game.current()
+  with_small_hunt(game => {
     (larks, wrens) = (game.add_team("larks"), game.add_team("wrens"))
     expect larks.borrow(1).status() == 201 and larks.give_back(1).status() == 204
     expect wrens.enquire([]).status() == 201
@@ -52,8 +52,7 @@ test "a team that has made a request or an enquiry stays, even if it canceled" {
 }
 
 test "only the organizer removes a team, and only from its own hunt" {
-  with_small_hunt(() => {
-    game = Game.current()
+  with_small_hunt(game => {
     ann = game.add_team("ann")
     other = game.olga.post("/hunts", `{"name":"April"}`).text_at("id")
     for hunt in [other, "nothing"] {
@@ -70,24 +69,22 @@ test "only the organizer removes a team, and only from its own hunt" {
 }
 
 test "a team can be removed before its hunt starts, and after its solution is published" {
-  with_small_hunt(() => {
-    olga = log_in("olga")
-    hunt = olga.post("/hunts", `{"name":"Later","starts":"2027-03-02T00:00:00Z","day_seconds":60}`)
-    game = Game { olga, path: "/hunts/{hunt.text_at("id")}" }
+  with_small_server(() => {
+    later = `{"name":"Later","starts":"2027-03-02T00:00:00Z","day_seconds":60}`
+    game = Game.create(organizer(), later)
     (owls, larks) = (game.add_team("ann").team_id(), game.add_team("bo").team_id())
     expect game.remove_team(owls).status() == 204
 
     move_clock(day)
-    expect olga.post("{game.path}/solution", "").status() == 204
+    expect game.olga.post("{game.path}/solution", "").status() == 204
     expect game.remove_team(larks).status() == 204
-    expect olga.get("{game.path}/standings").int_at("standings.size") == 0
+    expect game.olga.get("{game.path}/standings").int_at("standings.size") == 0
   })
 }
 
 test "when a removal and the team's first move come at once, just one is accepted" {
   set_time_limit(120s)
-  with_small_hunt(() => {
-    game = Game.current()
+  with_small_hunt(game => {
     ann = game.add_team("ann")
     team_id = ann.team_id()
     (path, body) = each(
@@ -148,8 +145,8 @@ test "whatever teams do, just those that haven't played can be removed, at no co
   steps: Steps,
 ) {
   set_time_limit(120s)
-  with_small_hunt(() => {
-    (game, link) = (Game.current(), secret_chain()[0])
+  with_small_hunt(game => {
+    link = secret_chain()[0]
     var teams = Map<Name, Entered>(), played = Set<Name>()
     for name in Name.all {
       player = game.add_team(name.name)
@@ -181,7 +178,7 @@ test "whatever teams do, just those that haven't played can be removed, at no co
 
     // Only now are the unfinished teams ranked. The organizer's first session has run out.
     move_clock(day * 30)
-    ended = Game.current()
+    ended = game.with_new_session()
     expect ended.olga.post("{ended.path}/solution", "").status() == 204
     for name in teams.keys() { check_removal(ended, edit teams, name, played.has(name)) }
   })

@@ -7,8 +7,7 @@ import ./scenes { Game, TestPlayer, log_in, with_hunt }
 with scenarios
 
 fn with_owls(scene: fn(Game, TestPlayer, Int, Int)) {
-  with_hunt(() => {
-    game = Game.current()
+  with_hunt(game => {
     (f, n) = (game.only_copy_at("alderwick"), game.only_copy_at("corrin"))
     scene(game, game.add_team("owls", "corrin"), f, n)
   })

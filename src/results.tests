@@ -1,11 +1,11 @@
 import server/scenarios { Reply, day, kill, move_clock, start }
-import ./scenes { Game, log_in, secret_chain, sign_up, with_hunt, with_small_hunt }
+import ./scenes { log_in, secret_chain, sign_up, with_hunt, with_small_hunt }
 
 with scenarios
 
 test "a chain is judged only once its pages have reached the team" {
-  with_hunt(() => {
-    ann = Game.current().add_team("ann")
+  with_hunt(game => {
+    ann = game.add_team("ann")
     (photocopied, borrowed) = (Link { edition: 1, page: 10 }, Link { edition: 2, page: 10 })
     _ = (ann.request_page(1, 10), ann.borrow(2))
     expect ann.submit([photocopied]).text_at("error") == "not_received"
@@ -24,10 +24,9 @@ test "a chain is judged only once its pages have reached the team" {
 }
 
 test "not even the organizer sees the solution until it's too late to submit it" {
-  with_hunt(() => {
-    game = Game.current()
+  with_hunt(game => {
     move_clock(day * 29)
-    (olga, ann) = (scenes.organizer(), Game.current().add_team("ann"))
+    (olga, ann) = (scenes.organizer(), game.with_new_session().add_team("ann"))
     move_clock(day - 1m)
     expect olga.post("{game.path}/solution", "").text_at("error") == "not_over"
     expect olga.get("{game.path}/solution").text_at("error") == "not_published"
@@ -45,8 +44,8 @@ test "not even the organizer sees the solution until it's too late to submit it"
 }
 
 test "a move after day 30 is refused, and doesn't publish the solution" {
-  with_small_hunt(() => {
-    (game, link) = (Game.current(), Link { edition: 1, page: 10 })
+  with_small_hunt(game => {
+    link = Link { edition: 1, page: 10 }
     ann = game.add_team("ann")
     move_clock(day * 25)
     expect ann.borrow(1).status() == 201
@@ -78,9 +77,9 @@ test "a move after day 30 is refused, and doesn't publish the solution" {
 }
 
 test "a solution can be published twice, and a team that's entered afterward has no links" {
-  with_small_hunt(() => {
-    move_clock(day * 30 + 1s)
-    game = Game.current()
+  with_small_hunt(begun => {
+    move_clock(day * 30)
+    game = begun.with_new_session()
     for _ in 0..2 {
       expect game.olga.post("{game.path}/solution", "").status() == 204
     }
@@ -101,8 +100,8 @@ fn rows(standings: Reply) -> List<(Int?, Text, Int?, Int?)> {
 }
 
 test "teams that got partway are ranked, but only once the solution is published" {
-  with_small_hunt(() => {
-    (game, chain) = (Game.current(), secret_chain())
+  with_small_hunt(game => {
+    chain = secret_chain()
     names = ["herons", "gulls", "finches", "doves", "crows", "wrens", "owls", "idlers"]
     [herons, gulls, finches, doves, crows, wrens, owls, _] =
       names.map(name => game.add_team(name)) else panic("there are eight")
@@ -144,7 +143,7 @@ test "teams that got partway are ranked, but only once the solution is published
       (none, "idlers", 0, none),
     ]
 
-    expect Game.current().progress().has("Team crows: 6 waiting")
+    expect game.with_new_session().progress().has("Team crows: 6 waiting")
     expect olga.get("/hunts/nothing/standings").status() == 404
   })
 }

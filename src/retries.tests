@@ -7,10 +7,8 @@ with scenarios
 // Ann plays in two hunts. The scene gets her in the first, then the second hunt and her team's id
 // in that.
 fn with_two_hunts(scene: fn(TestPlayer, Game, Str)) {
-  with_small_hunt(() => {
-    first = Game.current()
-    id = first.olga.post("/hunts", `{"name":"April"}`).text_at("id")
-    second = Game { ..first, path: "/hunts/{id}" }
+  with_small_hunt(first => {
+    second = Game.create(first.olga, `{"name":"April"}`)
     (ann, team_id) = (first.add_team("ann"), second.add_team("bo").team_id())
     expect second.add_player(team_id, "ann").status() == 204
     scene(ann, second, team_id)
@@ -47,8 +45,7 @@ test "removing a team leaves its players' keys alone" {
 }
 
 test "a replaced organizer gets none of her earlier replies" {
-  with_small_hunt(() => {
-    game = Game.current()
+  with_small_hunt(game => {
     (ann, olga) = (game.add_team("ann"), game.player(game.olga))
     expect game.add_player(ann.team_id(), "olga").status() == 204
     larks = `{"name":"Larks","branch":"corrin"}`
@@ -62,8 +59,8 @@ test "a replaced organizer gets none of her earlier replies" {
 }
 
 test "a key that's used for a different request gets key_reused" {
-  with_small_hunt(() => {
-    ann = Game.current().add_team("ann").with_key("key")
+  with_small_hunt(game => {
+    ann = game.add_team("ann").with_key("key")
     expect ann.request_page(1, 10).status() == 201
     expect is_conflict(ann.request_page(1, 11), "key_reused") and ann.requests() == 1
   })

@@ -37,21 +37,38 @@ pub fn is_organizer(client: TestClient) -> Bool {
   status == 404
 }
 
-// A hunt that has begun.
+// A hunt, with its organizer's session.
 pub data Game { olga: TestClient, path: Text }
 
 // A member in one hunt, whose paths are those under the hunt's own. Their moves are their team's.
 pub data TestPlayer { client: TestClient, hunt_path: Text }
 
-fn after_first_hunt(scene: fn()) {
-  expect organizer().post("/hunts", `{"name":"March"}`).status() == 201
-  scene()
+// Sets up a hunt, which by default starts now and has real days.
+pub fn Game.create(olga: TestClient, body: Str = `{"name":"March"}`) -> Game {
+  reply = olga.post("/hunts", body)
+  expect reply.status() == 201
+  Game { olga, path: "/hunts/{reply.text_at("id")}" }
 }
 
-pub fn with_hunt(scene: fn()) { with_server(() => after_first_hunt(scene)) }
+// Sets up a hunt that starts an hour into the scene, and lasts for thirty minutes.
+pub fn Game.create_upcoming(olga: TestClient) -> Game {
+  Game.create(olga, `{"name":"Soon","starts":"2027-03-01T10:00:00Z","day_seconds":60}`)
+}
+
+// Finds the server's oldest hunt, for a scene that didn't set it up. The list has the newest first.
+pub fn Game.oldest(olga: TestClient) -> Game {
+  hunts = olga.get("/hunts")
+  Game { olga, path: "/hunts/{hunts.text_at("hunts.{hunts.int_at("hunts.size") - 1}.id")}" }
+}
+
+// The same hunt, for use once the organizer's session has expired.
+pub fn Game.with_new_session(self) -> Game { Game { ..self, olga: organizer() } }
+
+// A server with one hunt, on its first day.
+pub fn with_hunt(scene: fn(Game)) { with_server(() => scene(Game.create(organizer()))) }
 
 // The same, on a server whose catalogs are small.
-pub fn with_small_hunt(scene: fn()) { with_small_server(() => after_first_hunt(scene)) }
+pub fn with_small_hunt(scene: fn(Game)) { with_small_server(() => scene(Game.create(organizer()))) }
 
 // A server whose data folder starts with these files. The settings are for its first start.
 pub fn with_data(files: [(Str, [u8])], settings: [Text] = [], scene: fn()) {
@@ -60,13 +77,6 @@ pub fn with_data(files: [(Str, [u8])], settings: [Text] = [], scene: fn()) {
     scenarios.start(settings)
     scene()
   })
-}
-
-// The server's first hunt, as `with_hunt` sets up. The list has the newest first.
-pub fn Game.current() -> Game {
-  olga = organizer()
-  hunts = olga.get("/hunts")
-  Game { olga, path: "/hunts/{hunts.text_at("hunts.{hunts.int_at("hunts.size") - 1}.id")}" }
 }
 
 // The chain of the server's only hunt. It's read off the disk, so a scene can use it on day 1.

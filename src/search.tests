@@ -1,13 +1,13 @@
 import server/scenarios { kill, start }
 import ./footnotes
 import ./invention
-import ./scenes { Game, TestPlayer, with_hunt }
+import ./scenes { TestPlayer, with_hunt }
 
 with scenarios
 
 test "a search finds the editions that have all of its words, in any case" {
-  with_hunt(() => {
-    ann = Game.current().add_team("ann")
+  with_hunt(game => {
+    ann = game.add_team("ann")
     known = ann.get("/editions/7")
     phrase =
       "{known.text_at("title").upper_ascii()} {known.text_at("author")} {known.int_at("year")}"
@@ -19,8 +19,8 @@ test "a search finds the editions that have all of its words, in any case" {
 }
 
 test "a translation is found by its original's title" {
-  with_hunt(() => {
-    ann = Game.current().add_team("ann")
+  with_hunt(game => {
+    ann = game.add_team("ann")
     veldish = ann.get("/editions?q=veldish")
     title = veldish.text_at("editions.0.original_title")
     expect ann.get("/editions?q={title.percent_encode()}")
@@ -29,8 +29,8 @@ test "a translation is found by its original's title" {
 }
 
 test "the catalog comes in pages, and is the same after a crash" {
-  with_hunt(() => {
-    ann = Game.current().add_team("ann")
+  with_hunt(game => {
+    ann = game.add_team("ann")
     expect ann.get("/editions?limit=20").int_at("next") == 20
     expect ann.get("/editions?from=20").int_at("editions.0.id") == 20
 
@@ -58,8 +58,8 @@ fn cited_by_clue(player: TestPlayer) -> Record {
 }
 
 test "the clue's citation finds its edition, so long as the page is left out" {
-  with_hunt(() => {
-    ann = Game.current().add_team("ann")
+  with_hunt(game => {
+    ann = game.add_team("ann")
     cited = cited_by_clue(ann)
     citation = without_page(ann.get("/clue").text_at("footnote"))
     expect search_for(ann, citation).editions == [cited]
@@ -69,8 +69,8 @@ test "the clue's citation finds its edition, so long as the page is left out" {
 }
 
 test "an author can be searched for with the surname first" {
-  with_hunt(() => {
-    ann = Game.current().add_team("ann")
+  with_hunt(game => {
+    ann = game.add_team("ann")
     author = cited_by_clue(ann).author
     (given_name, some(surname)) = author.cut(' ') else panic("there's no surname")
     found = search_for(ann, author)
@@ -90,8 +90,8 @@ test "an author can be searched for with the surname first" {
 }
 
 test "quotation marks around a title change nothing" {
-  with_hunt(() => {
-    ann = Game.current().add_team("ann")
+  with_hunt(game => {
+    ann = game.add_team("ann")
     cited = cited_by_clue(ann)
     found = search_for(ann, cited.title)
     expect found.editions.has(cited)
@@ -104,8 +104,8 @@ test "quotation marks around a title change nothing" {
 }
 
 test "a search with no words lists the whole catalog" {
-  with_hunt(() => {
-    ann = Game.current().add_team("ann")
+  with_hunt(game => {
+    ann = game.add_team("ann")
     found = search_for(ann, "(),.?")
     expect found.editions.size == 50 and found.next == 50
     expect found == search_for(ann, "")
@@ -113,8 +113,8 @@ test "a search with no words lists the whole catalog" {
 }
 
 test "punctuation counts toward a search's 500 bytes" {
-  with_hunt(() => {
-    ann = Game.current().add_team("ann")
+  with_hunt(game => {
+    ann = game.add_team("ann")
     longest = ("“".repeat(166) + ",,").percent_encode()
     expect ann.get("/editions?q={longest}").status() == 200
     expect ann.get("/editions?q={longest}.").status() == 400
@@ -162,8 +162,8 @@ test "punctuation gives the same reply as spaces in its place" (
 }
 
 test "white space and the 36 marks separate words, and other characters don't" {
-  with_hunt(() => {
-    ann = Game.current().add_team("ann")
+  with_hunt(game => {
+    ann = game.add_team("ann")
     cited = cited_by_clue(ann)
     ascii = List.filled_by(128, code => Char(u8(code)))
     for char in ascii + "‘’“”é–—…«»„‚".char_list() {

@@ -1,11 +1,10 @@
 import server/scenarios { anonymous, as_user, becomes_true, stored_rows }
-import ./scenes { Game, sign_up, with_hunt, with_small_hunt }
+import ./scenes { sign_up, with_hunt, with_small_hunt }
 
 with scenarios
 
 test "a trainee plays for one team in a hunt, until the organizer moves them" {
-  with_hunt(() => {
-    game = Game.current()
+  with_hunt(game => {
     (ann, bo) = (game.add_team("ann"), game.add_team("bo", "corrin"))
     expect game.add_player(ann.team_id(), "bo").text_at("error") == "on_another_team"
     expect game.remove_player(ann.team_id(), "bo").status() == 404
@@ -19,8 +18,7 @@ test "a trainee plays for one team in a hunt, until the organizer moves them" {
 }
 
 test "what a player requested stays with the team that they leave" {
-  with_small_hunt(() => {
-    game = Game.current()
+  with_small_hunt(game => {
     (bo, cy) = (game.add_team("bo"), game.add_team("cy"))
     ann = game.player(sign_up("ann"))
     expect game.add_player(bo.team_id(), "ann").status() == 204
@@ -37,8 +35,7 @@ test "what a player requested stays with the team that they leave" {
 }
 
 test "a team needs a name of its own, and its players need accounts" {
-  with_hunt(() => {
-    game = Game.current()
+  with_hunt(game => {
     ann = game.add_team("ann")
     twin = `{"name":"TEAM ANN","branch":"corrin"}`
     expect game.olga.post("{game.path}/teams", twin).text_at("error") == "name_taken"
@@ -49,8 +46,7 @@ test "a team needs a name of its own, and its players need accounts" {
 }
 
 test "someone who closes their account leaves their team" {
-  with_hunt(() => {
-    game = Game.current()
+  with_hunt(game => {
     expect game.add_team("ann").client.delete("/me").status() == 204
     expect game.olga.get("{game.path}/teams").json_at("teams.0.players") == "[]"
     expect becomes_true(20s, () => stored_rows("players").is_empty())
@@ -58,8 +54,7 @@ test "someone who closes their account leaves their team" {
 }
 
 test "a trainee who joined under an email address can be put on a team, and taken off it" {
-  with_hunt(() => {
-    game = Game.current()
+  with_hunt(game => {
     team_id = game.add_team("ann").team_id()
     bo = game.player(sign_up("bo@library.org"))
     expect game.add_player(team_id, "bo@library.org").status() == 204
@@ -84,8 +79,7 @@ table Piece | text: Str {
 type Pieces = List<Piece> where 1 <= it.size <= 4
 
 test "whatever name a trainee can join under, the organizer can pick them by it" (pieces: Pieces) {
-  with_small_hunt(() => {
-    game = Game.current()
+  with_small_hunt(game => {
     team_id = game.add_team("ann").team_id()
     start = pieces.map(piece => piece.text).join("")
     for name in [start, "{start}@library.org"] {

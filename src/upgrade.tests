@@ -1,7 +1,7 @@
 // Opens data that earlier programs saved. Each folder in old_stores/ is named for a change that the
 // program which wrote it didn't have yet. Don't write those files again with a later program.
 import server/scenarios { day, kill, move_clock, start }
-import ./scenes { Game, is_organizer, log_in, naming, secret_chain, with_data }
+import ./scenes { Game, is_organizer, log_in, naming, organizer, secret_chain, with_data }
 
 // Day 4 of a hunt with a small catalog. The Wrens and the Owls had finished. The Doves had the
 // first link's photocopy, and the second's book was on its way.
@@ -24,7 +24,7 @@ const old_standings = `{"standings":[`
 test "a stored hunt keeps its results, and gains enquiries, progress and credit" with scenarios {
   with_data(before_enquiries, () => {
     move_clock(day * 9)
-    (game, chain) = (Game.current(), secret_chain())
+    (game, chain) = (Game.oldest(organizer()), secret_chain())
     doves = game.player(log_in("doves"))
     standings = doves.get("/standings").body
     expect standings.count(`,"enquiries":0`) == 3
@@ -46,7 +46,7 @@ test "a stored hunt keeps its results, and gains enquiries, progress and credit"
 test "a stored loan can be renewed on the van, and stays so after a restart" with scenarios {
   with_data(before_van_renewals, () => {
     move_clock(day * 2 + 1s)  // The stored hunt began a moment after a scene does.
-    game = Game.current()
+    game = Game.oldest(organizer())
     owls = game.player(log_in("owls"))
     book = game.only_copy_at("alderwick")
     expect owls.get("").int_at("day") == 3
@@ -69,7 +69,7 @@ test "of two stored organizers, only the one that a start names is left" with sc
 test "a stored loan that was shortened stays with its team if no rival is sent it" with scenarios {
   with_data(before_sole_organizer, () => {
     move_clock(day * 7 + 1s)
-    game = Game.current()
+    game = Game.oldest(organizer())
     book = game.copies_at(["alderwick", "eastholm"])
     loans = ["owls", "larks", "wrens"].map(name => game.player(log_in(name)).loan(book) else "none")
 
@@ -81,7 +81,7 @@ test "a stored loan that was shortened stays with its team if no rival is sent i
 test "a stored hunt and team keep the newlines in their names, and play on" with scenarios {
   with_data(before_sole_organizer, () => {
     move_clock(1s)
-    owls = Game.current().player(log_in("owls"))
+    owls = Game.oldest(organizer()).player(log_in("owls"))
     expect owls.request_page(1, 10).status() == 201 and owls.requests() == 2
     expect owls.get("").text_at("name") == "March\nhunt"
     expect owls.get("/standings").text_at("standings.0.team") == "Owls\n1. Larks"
