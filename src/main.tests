@@ -23,7 +23,7 @@ fn set_up_customer(name: Str) -> Customer {
   move_clock(day * 5)
   _ = game.olga.post("/hunts/{rehearsal}/solution", "")
   _ = player.get("/editions/1/index")
-  _ = player.post("/loans/1/renewal", "")
+  _ = player.renew(1)
   _ = player.read_page(1, 10)
   _ = player.enquire([Link { edition: 1, page: 10 }])
   _ = player.submit([Link { edition: 1, page: 10 }])
