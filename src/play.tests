@@ -135,32 +135,3 @@ test "a chain through another edition is wrong, and finishing returns a team's b
     expect json.decode<List<Link>>(solution.json_at("chain")) == chain
   })
 }
-
-// Teams that each have the whole chain in hand, and have made the same number of requests.
-fn level_teams(game: Game, names: [Str]) -> (List<TestPlayer>, List<Link>) {
-  chain = trace_quotation(game.add_team("scout"), false)
-  teams = names.map(name => game.add_team(name))
-  for team in teams {
-    for link in chain {
-      expect team.request_page(link.edition, link.page).status() == 201
-    }
-  }
-
-  move_clock(day * 2)
-  (teams, chain)
-}
-
-test "the first to finish wins a tie, though the clock is then set back" {
-  with_hunt(game => {
-    (teams, chain) = level_teams(game, ["first", "second"])
-    move_clock(2h)
-    points = teams[0].submit(chain).int_at("points")
-
-    // The store's clock stands still through a small step, and follows a large one.
-    move_clock(each(-10s, -1h))
-    expect teams[1].submit(chain).int_at("points") == points
-    standings = teams[0].get("/standings")
-    expect standings.text_at("standings.0.team") == "Team first"
-    expect standings.int_at("standings.1.rank") == 2
-  })
-}

@@ -91,6 +91,22 @@ test "a solution can be published twice, and a team that's entered afterward has
   })
 }
 
+test "the first to finish wins a tie, though the clock is then set back" {
+  with_small_hunt(game => {
+    (first, second, chain) = (game.add_team("first"), game.add_team("second"), secret_chain())
+    for team in [first, second] { team.request_pages(chain) }
+    move_clock(day * 2 + 2h)
+    points = first.submit(chain).int_at("points")
+
+    // The store's clock stands still through a small step, and follows a large one.
+    move_clock(each(-10s, -1h))
+    expect second.submit(chain).int_at("points") == points
+    standings = first.get("/standings")
+    expect standings.text_at("standings.0.team") == "Team first"
+    expect standings.int_at("standings.1.rank") == 2
+  })
+}
+
 data Row is Json { rank: Int?, team: Text, links: Int?, points: Int? }
 
 // The rank, name, links and points of each row of the standings.
