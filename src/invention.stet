@@ -2,6 +2,7 @@
 import random { Rng }
 import ./branches { Branch }
 import ./catalog { Author, Catalog, Clue, Edition, Imprint, Link, Passage, Translation }
+import ./chance { pick }
 import ./footnotes { Damage }
 import ./languages { Language }
 import ./trail
@@ -65,8 +66,6 @@ fn draw(edit rng: Rng, works_per_era: Scale) -> Catalog {
   (clue, chain) = pick(edit rng, trails)
   Catalog { editions, clue, chain }
 }
-
-fn pick<T: Copy>(edit rng: Rng, items: [T]) -> T { items[rng.below(items.size)] }
 
 // Every way to pair one of the starts with one of the ends, in a random order.
 fn shuffled_pairs(edit rng: Rng, starts: [Text], ends: [Text]) -> List<(Text, Text)> {

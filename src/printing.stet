@@ -3,6 +3,7 @@
 import json { Json }
 import random { Rng }
 import ./catalog { Edition, Passage }
+import ./chance { pick }
 import ./languages { Language }
 import ./words
 
@@ -40,14 +41,12 @@ pub fn index(edition: Edition) -> List<IndexEntry> {
     .sorted_by(it => it.topic)
 }
 
-fn one_of(edit rng: Rng, phrases: [Text]) -> Text { phrases[rng.below(phrases.size)] }
-
 fn sentence(edit rng: Rng, subject: Str) -> Text {
-  (opening, remark) = (one_of(edit rng, words.openings), one_of(edit rng, words.remarks))
-  "{opening} the study of {subject.lower_ascii()} {remark}, {one_of(edit rng, words.asides)}."
+  (opening, remark) = (pick(edit rng, words.openings), pick(edit rng, words.remarks))
+  "{opening} the study of {subject.lower_ascii()} {remark}, {pick(edit rng, words.asides)}."
 }
 
 fn quote(edit rng: Rng, passage: Passage) -> Text {
   if passage.footnote is none { return "For my own part, I say this: {passage.wording}" }
-  "{one_of(edit rng, words.attributions)}: '{passage.wording}'*"
+  "{pick(edit rng, words.attributions)}: '{passage.wording}'*"
 }
