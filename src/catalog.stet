@@ -39,6 +39,11 @@ pub fn Catalog.has_page(self, link: Link) -> Bool {
   @editions.get(link.edition) is some(edition) and edition.has_page(link.page)
 }
 
+// A reference to that page as a footnote would print it, with nothing garbled.
+pub fn Catalog.citation(self, link: Link) -> Text {
+  footnotes.cite(@editions[link.edition], link.page, :intact).printed()
+}
+
 pub fn Author.full_name(self) -> Text { "{@given_name} {@surname}" }
 
 pub fn Edition.language(self) -> Language { @translation?.language else :english }

@@ -1,7 +1,6 @@
 // What a librarian tells a team about its work so far.
 import json { Json }
 import ./catalog { Catalog, Link }
-import ./footnotes
 
 pub data NextLink is Json { edition: Int, page: Int, citation: Text }
 
@@ -29,7 +28,7 @@ pub fn answer(catalog: Catalog, work: [Link]) -> Answer {
 
   right = links_right(work, catalog.chain)
   link = catalog.chain.get(right) else return Answer { right, next: none }
-  citation = footnotes.cite(catalog.editions[link.edition], link.page, :intact).printed()
+  citation = catalog.citation(link)
   Answer { right, next: NextLink { edition: link.edition, page: link.page, citation } }
 }
 

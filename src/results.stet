@@ -4,7 +4,6 @@ import server/http { Request, Response, SignedIn, Staff }
 import server/verbs { Verbs }
 import ./access
 import ./catalog { Link }
-import ./footnotes
 import ./scoring { Entry }
 import ./state { database, State }
 
@@ -95,7 +94,7 @@ fn show_solution(_: SignedIn<Text>, request: Request, hunt: Str) -> Solution {
     chain = catalog.chain.map(link => {
       edition = catalog.editions[link.edition]
       passage = edition.passage_on(link.page) else panic("a chain's link has its passage")
-      citation = footnotes.cite(edition, link.page, :intact).printed()
+      citation = catalog.citation(link)
       SolutionLink { edition: link.edition, page: link.page, citation, quotation: passage.wording }
     })
 
