@@ -1,6 +1,6 @@
 import tasks
 import server/scenarios { day, kill, move_clock, start }
-import ./scenes { with_hunt }
+import ./scenes { with_hunt, with_small_hunt }
 
 with scenarios
 
@@ -63,9 +63,10 @@ test "a book that's returned early goes to the next team at once" {
   })
 }
 
+// A small catalog lets this try more orders. Not every one has such a book, so if a change to the
+// scene's random numbers loses it, pick another branch.
 test "when three teams ask for one copy at once, one is sent it and two wait" {
-  set_time_limit(120s)
-  with_hunt(game => {
+  with_small_hunt(game => {
     book = game.only_copy_at("corrin")
     teams = ["ann", "bo", "cy"].map(name => game.add_team(name))
     _ = simulate(only: [], () => tasks.map_index(3, at => teams[at].borrow(book)))
