@@ -115,10 +115,10 @@ pub fn State.read_answer(self, player: Player, asked_on: Int, now: Moment) -> An
   librarian.answer(@catalog(player.hunt_id), enquiry.chain)
 }
 
-pub type Status = solved | unsubmitted | waiting | searching
+pub type ProgressStatus = solved | unsubmitted | waiting | searching
 
 // `links` is how many of the hunt's links have reached the team, from the first and without a gap.
-pub data Progress { team: Team, links: Size, status: Status }
+pub data Progress { team: Team, links: Size, status: ProgressStatus }
 
 // `shelves` has today's shelf for each link of the chain.
 fn State.team_progress(
@@ -149,7 +149,7 @@ fn State.team_progress(
   }
 
   // A team can't finish without every link.
-  status: Status = if team.score.finish is none { :unsubmitted } else { :solved }
+  status: ProgressStatus = if team.score.finish is none { :unsubmitted } else { :solved }
   Progress { team, links: chain.size, status }
 }
 

@@ -2,12 +2,12 @@
 import json { Json }
 import server/http { Request, Staff }
 import server/verbs { Verbs }
-import ./state { database, Status }
+import ./state { database, ProgressStatus }
 
 pub fn add_routes(edit router: http.Router<Text>) { router.read("GET /hunts/:hunt/progress", show) }
 
 // This never names an edition or a page.
-data TeamProgress is Json { team: Text, links: Int, status: Status }
+data TeamProgress is Json { team: Text, links: Int, status: ProgressStatus }
 data ProgressList is Json { teams: List<TeamProgress> }
 
 fn show(organizer: Staff<Text>, request: Request, hunt: Str) -> ProgressList {
