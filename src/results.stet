@@ -1,4 +1,5 @@
 // The routes by which a team submits its chain, and everyone sees how the hunt came out.
+import error
 import json { Json }
 import server/http { Request, Response, SignedIn, Staff }
 import server/verbs { Verbs }
@@ -46,7 +47,7 @@ data Standing is Json {
 
 data Standings is Json { standings: List<Standing> }
 
-// Fails with 404 if there's no such hunt.
+// Each team's name and entry, which has its links once the solution is published.
 fn named_entries(state: State, hunt_id: Str) -> List<(Text, Entry)> {
   if state.published_progress(hunt_id) is some(progress) {
     return progress.map(it => (it.team.name, Entry { score: it.team.score, links: it.links }))
@@ -58,6 +59,7 @@ fn named_entries(state: State, hunt_id: Str) -> List<(Text, Entry)> {
 
 fn show_standings(_: SignedIn<Text>, request: Request, hunt: Str) -> Standings {
   database.read(request, state => {
+    _ = error.found(state.hunts.get(hunt))
     named = named_entries(state, hunt)
     entries = named.map(((_, entry)) => entry)
     standings = named.map(((team, entry)) => {
