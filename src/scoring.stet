@@ -7,7 +7,7 @@ const points_per_day = 3
 const points_per_enquiry = 8
 const points_per_wrong_chain = 10
 
-// This only bounds what a team can store. A hunt takes about thirty.
+// This only bounds what a team can store. Solving a hunt takes about thirty requests.
 const max_requests = 2_000
 
 pub data Finish { day: Day, at: Moment }

@@ -204,6 +204,8 @@ pub fn State.remove_team(edit self, hunt_id: Str, team_id: Str) {
 }
 
 // Takes someone who closed their account off their teams. What they did there stays the team's.
+// The library makes this change as that member, so `tx.user_id` is the id that's passed. A proof
+// doesn't know that, and the rule which lets a member leave a team speaks of `tx.user_id`.
 pub fn State.remove_member(edit self, edit tx: Tx, _member_id: Str) {
   _ = @players.remove_range(:under(tx.user_id))
 }
