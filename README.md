@@ -1,43 +1,69 @@
 # Follow the Footnotes
 
-A library hunt, as an HTTP service. Each hunt invents a catalog of some 330 editions and
-translations, and scatters their copies among five branches. Teams have thirty days to trace a
-famous quotation back to its first appearance, by requesting pages and loans and following the
-footnotes as the vans bring them.
+Follow the Footnotes is an HTTP service that runs a month-long game for a library consortium's
+trainees. For each hunt, it invents a catalog of some 330 editions and translations, and scatters
+their copies among five branches. Teams have thirty days to trace a famous quotation back to its first
+appearance. They request pages and loans, and follow the footnotes as the vans bring them. Each page
+on the way is a *link*, and the links together are the hunt's *chain*.
 
-## Running it
+## Running a hunt
+
+Build the server and start it. The first start makes the organizer's account.
 
     stet build
     ORGANIZER_NAME=olga ORGANIZER_PASSWORD='a long password' tmp/main
 
-It listens on `HOST` and `PORT` (127.0.0.1:8080), and keeps its data in the folder `DATA` (data).
-Data from earlier versions opens as it is, but take a backup first if you may go back, since an older
-program may refuse what this one saves.
+1. The trainees join, each with a name and a password.
+2. The organizer sets up a hunt, enters its teams, and puts each trainee on one.
+3. Each team follows the clue and submits its chain, while the organizer can see who's stuck.
+4. After day 30, the organizer publishes the solution, which completes the standings.
 
-The organizer's account is made at the first start. To replace the organizer, or if their account is
-closed or their password is lost or stolen, start again with a new `ORGANIZER_NAME`. After a start
-that names an organizer, new or existing, that's the only one. Any other becomes an ordinary member
-for good, even in sessions that are open, and keeps their account and their places on teams. Nobody's
-role changes if a start has no name, names an ordinary member or a former organizer's closed account,
-or can't make the new account, as when its password is too short. So log in to check that it worked.
-A name that any start has used never makes another account. But a closed trainee's name that no start
-has used counts as new, so it makes an account and replaces the organizer.
+This rehearsal does all of that in a minute, with days of two seconds. Paste the whole of it into
+bash in another terminal. It needs curl and python3.
 
-This sets up a rehearsal with ten-second days:
+    api() { curl -s -w '\n' "127.0.0.1:8080$2" -H "Authorization: Bearer $1" "${@:3}"; }
+    field() { python3 -c "import json, sys; print(json.load(sys.stdin)$1)"; }
 
-    api() { curl -s "127.0.0.1:8080$2" -H "Authorization: Bearer $1" "${@:3}"; }
-    field() { python3 -c "import json, sys; print(json.load(sys.stdin)['$1'])"; }
-    olga=$(curl -s 127.0.0.1:8080/login -d 'name=olga&password=a+long+password' | field token)
-    ann=$(curl -s 127.0.0.1:8080/join -d 'name=ann&password=another+password' | field token)
-
-    hunt=/hunts/$(api $olga /hunts --json '{"name": "Rehearsal", "day_seconds": 10}' | field id)
-    team=$(api $olga $hunt/teams --json '{"name": "Owls", "branch": "corrin"}' | field id)
+    # Olga logs in and Ann joins. Olga sets up a hunt, and puts Ann on a team.
+    olga=$(curl -s 127.0.0.1:8080/login -d 'name=olga&password=a+long+password' | field '["token"]')
+    ann=$(curl -s 127.0.0.1:8080/join -d 'name=ann&password=another+password' | field '["token"]')
+    hunt=/hunts/$(api $olga /hunts --json '{"name": "Rehearsal", "day_seconds": 2}' | field '["id"]')
+    team=$(api $olga $hunt/teams --json '{"name": "Owls", "branch": "corrin"}' | field '["id"]')
     api $olga $hunt/teams/$team/players/ann -X PUT
 
-    api $ann $hunt/clue
-    api $ann "$hunt/editions?q=bees"
-    api $ann $hunt/photocopies --json '{"edition": 12, "page": 34}'
-    sleep 20; api $ann $hunt/editions/12/pages/34
+    # This orders a photocopy, reads it two days later, and adds it to Ann's chain.
+    chain=
+    follow() {
+      link="{\"edition\": $1, \"page\": $2}"
+      api $ann $hunt/photocopies --json "$link"
+      sleep 4
+      api $ann $hunt/editions/$1/pages/$2
+      chain="${chain:+$chain, }$link"
+    }
+
+    # Ann searches for the edition that the clue cites, and gets that page.
+    footnote=$(api $ann $hunt/clue | field '["footnote"]')
+    found=$(api $ann $hunt/editions -G --data-urlencode "q=${footnote%, p. *}")
+    page=${footnote##*, p. }
+    follow $(echo "$found" | field '["editions"][0]["id"]') ${page%.}
+
+    # A real team would puzzle out the other six footnotes. Ann pays a librarian to.
+    for step in 1 2 3 4 5 6; do
+      api $ann $hunt/enquiries --json "{\"chain\": [$chain]}"
+      sleep 2
+      answers=$(api $ann $hunt/enquiries)
+      follow $(echo "$answers" | field '["enquiries"][-1]["next"]["edition"]') \
+             $(echo "$answers" | field '["enquiries"][-1]["next"]["page"]')
+    done
+
+    # She submits the chain, and is told that it's correct.
+    api $ann $hunt/submissions --json "{\"chain\": [$chain]}"
+
+    # Once day 30 has passed, Olga publishes the solution.
+    sleep 20
+    api $olga $hunt/solution -X POST
+    api $ann $hunt/solution
+    api $ann $hunt/standings
 
 ## How to play
 
@@ -107,7 +133,7 @@ At any time, `GET /progress` gives the organizer `{teams: [{team, links, status}
 links first, and then by name. A team's `links` is how many of the hunt's links have reached it,
 alone or in their books, from the first and without a gap. Its status is the first that applies:
 
-1. `solved`.
+1. `solved`: the team has finished.
 2. `unsubmitted`: every link has reached the team.
 3. `waiting`: a photocopy of the first missing link is on its way, or the team has a loan of that
    edition waiting or in transit.
@@ -121,23 +147,12 @@ on a team in that hunt gets 403 `playing` until the solution is published.
 
 All but `/join`, `/login` and `/healthz` need a bearer token. An error is `{"error", "message"}`.
 
-A write under `/hunts` that repeats an `Idempotency-Key` header within a day isn't done twice. If it
-was refused the first time, it's tried afresh. Otherwise it gets its first reply again, except that:
-
-- Once the organizer has taken a player off any team, even in another hunt, that player's earlier keys
-  get 409 `already_done`. Removing a whole team doesn't do that.
-- A replaced organizer's earlier keys get 409 `role_lowered`, or 403 on an organizer's route.
-- A key that's sent with a different request gets 409 `key_reused`.
-
 | Route | Who | What it's for |
 |-|-|-|
 | `POST /join`, `POST /login` | anyone | `{name, password}` gets a token |
 | `POST /logout`, `DELETE /me` | member | Leaving. An old session has to send `{password}` to close its account |
 | `POST /hunts` | organizer | `{name, starts?, day_seconds?}`, by default now and with real days |
-| `GET /hunts?from=`, `GET /hunts/:hunt` | member | Hunts, and which day they're on |
-
-A new hunt's or team's name gets 400 `bad_request` if it has a control character or a line break:
-U+0000 to U+001F, U+007F to U+009F, U+2028 or U+2029. Names that were stored earlier stay as they are.
+| `GET /hunts?from=`, `GET /hunts/:hunt` | member | Hunts, and which day they're on. The list has 50 at a time, newest first |
 
 The rest are under `/hunts/:hunt`.
 
@@ -158,109 +173,95 @@ The rest are under `/hunts/:hunt`.
 | `GET /standings` | member | Ranks, points, and counts of `requests`, `wrong_chains` and `enquiries` |
 | `POST /solution`, then `GET /solution` | organizer, then member | Publishing the answer once the hunt is over |
 
+A new hunt's or team's name gets 400 `bad_request` if it's blank or over 200 bytes, or if it has a
+control character or a line break: U+0000 to U+001F, U+007F to U+009F, U+2028 or U+2029.
+
+A write under `/hunts` that repeats an `Idempotency-Key` header within a day isn't done twice. If it
+was refused the first time, it's tried afresh. Otherwise it gets its first reply again, except that:
+
+- Once the organizer has taken a player off any team, even in another hunt, that player's earlier keys
+  get 409 `already_done`. Removing a whole team doesn't do that.
+- A replaced organizer's earlier keys get 409 `role_lowered`, or 403 on an organizer's route.
+- A key that's sent with a different request gets 409 `key_reused`.
+
+## Operating the server
+
+The server listens on `HOST` and `PORT`, by default 127.0.0.1:8080. It keeps its data in the folder
+that `DATA` names, by default `data`.
+
+**To upgrade,** start the new program on the same data. It opens as it is, even with names that would
+now be refused. Take a backup first if you may go back, since an older program may refuse what this
+one saves.
+
+**To replace the organizer,** start again with a new `ORGANIZER_NAME` and its `ORGANIZER_PASSWORD`. Do
+that too if they have closed their account, or if their password is lost or stolen. Then log in to
+check that it worked.
+
+- After a start that names an organizer, new or existing, that's the only one. Any other becomes an
+  ordinary member for good, even in sessions that are open, and keeps their account and their places
+  on teams.
+- A name that any start has used, as every former organizer's has been, never makes another account.
+  But a closed trainee's name that no start has used counts as new, and so replaces the organizer.
+- Nobody's role changes if a start has no name, names an ordinary member or a closed account whose
+  name a start has used, or can't make the new account, as when its password is too short.
+
 ## How sure it is
 
-The proofs take the server library and its store on trust, including who is signed in. They say
-what can't happen. It's only tested that a fair request is accepted, that the server acts on the very
-page or chain that was sent, and that its replies show the dates, answers and points that it worked
-out.
+The proofs trust the server library and its store, including who is signed in. They also trust each
+route to pass on the real caller, time, stored data and request, and to show what was worked out.
 
-**Proved of a book's line** (src/shelf.stet)
-- While a rival waits, a copy goes back within seven days of their request, or of being sent if
-  that's later, and can't be renewed.
-- If nobody waits, a team that has been sent a copy can renew it, for seven days from today or from
-  its arrival, whichever is later. That changes no book's arrival, puts none in hand, and makes none
-  due sooner.
-- A loan is cut short only to keep a rival's wait within those seven days, and always has the week
-  from when it was sent. Asking for a book doesn't shorten the loan of a copy that has arrived.
-- As a day begins, a loan ends early only if a waiting team is sent that branch's copy. Otherwise the
-  team keeps it, with the date that it was renewed to.
-- A team has one place and joins at the back, and nobody behind a waiting team has a copy. A team
-  loses its place only by leaving, or once the book has reached it and its loan has run out.
-- Copies are neither lost nor doubled, and none is idle while a team waits. If the edition has a
-  copy and nobody makes a move, the first team that's waiting is sent one within a week.
-- A book takes three to five days to reach a team. Which copy is sent, and the exact number of
-  days, are only tested.
+### Proved
 
-**Proved of every route, and checked again at each save** (src/rules.stet)
-- Apart from the days passing, a book's line changes only when a team requests, renews or returns it
-  for itself. That the line starts with the copies that the catalog lists is only tested.
-- A team's count of requests goes up by one for each photocopy and each new place in line, and
-  changes in no other way. A photocopy arrives two days after it's requested, and never changes.
-- A team finishes only once every page of the hunt's own chain has reached it, and its finish counts
-  for that day. Its result is then final.
-- A team's count of wrong chains never goes down. That every wrong chain is counted is only tested.
-- Of two teams with equal points, the first to finish is ahead, whatever the clock does.
-- A team's count of enquiries goes up by one for each that's saved for it, and changes in no other
-  way. An enquiry is the caller's own team's, is dated today and before day 30, cites only pages
-  whose photocopy or book has reached the team, and never changes.
-- A catalog never changes, and the day that a hunt has saved never goes back or ahead of the clock.
-- Only an organizer adds hunts, teams and players, and only a team's own players change its score.
-- Only an organizer removes a team, and never one that has made a request or an enquiry. Nobody is
-  left as its player.
-- No hunt or team is given a name that has a control character. Which characters those are is only
-  tested.
+**Lending** (src/shelf.stet)
+- While a rival waits, a copy can't be renewed, and goes back within seven days of their request, or
+  of being sent if that's later.
+- A loan is cut short only if a waiting team is sent that branch's copy, and never in its first week.
+- Teams are served in the order that they asked. No copy is lost, doubled or idle while a team waits.
+- Renewing never changes when a book arrives, or makes it due sooner.
 
-**Proved of judging and reading** (src/desk.stet, src/secrecy.stet)
-- A team finishes only by having a chain judged right. A chain that isn't refused is judged right
-  exactly when it has the hunt's own editions and pages, in order.
-- Routes can read a hunt's books only through one module, the desk. Its replies and refusals give
-  away nothing but:
-  - the catalog's public records
-  - the clue, while the hunt runs
-  - a page whose photocopy has arrived, and the pages and index of a book that's in hand
-  - whether a whole chain is right, if the submission isn't refused
-  - from the day after the team's own enquiry, the chain's first link, and the link that follows
-    each page of the chain that it asked about
-  - everything, once the solution is published. That can't be before the clock says that the hunt is
-    over, but it's only tested that it waits for the organizer
+**Every change that's saved** (src/rules.stet, which also checks each save)
+- Only an organizer adds hunts, teams and players. No team is removed after a request or an enquiry.
+- Only a team's own players change its score, or make a move for it in a book's line.
+- A team is charged for just the photocopies, places in line and enquiries that it gets, once each.
+- A team finishes only once every page of the chain has reached it, and its result is then final.
+- A catalog never changes, and a hunt's saved day never goes back or is set ahead of the clock.
 
-  The exception is the progress that's shown to an organizer who isn't on a team in the hunt. That it
-  names no edition or page is only tested.
+**Secrets** (src/desk.stet, src/secrecy.stet)
+- Of a hunt's books, a team learns only the catalog's records, the clue while the hunt runs, its
+  photocopies that have arrived, its books in hand, and whether a whole chain is right.
+- A librarian adds only the first link, or one that follows a page of the chain which the team has
+  received and asked about, and not before the next day.
+- The solution and the standings' links stay hidden until publication, which can't be before the clock
+  says that the hunt is over. So does the progress, from an organizer who's on a team.
 
-  The proofs trust each route to pass the real caller, time and stored data, and say nothing of how
-  long a reply takes. A function that's added to the desk needs a proof of its own. Nor is it proved
-  that the answer can't be worked out from the records, which come from the same random seed.
+**Judging and points** (src/scoring.stet, src/librarian.stet)
+- A chain that isn't refused is right exactly when it has the hunt's own editions and pages, in order.
+- A finisher's points, an answer's `right` and the link in its `next` are as given above.
+- Finishers are ahead of everyone else, and the first to finish wins a tie on points.
 
-**Proved of answers and points** (src/librarian.stet, src/scoring.stet, src/desk.stet)
-- An answer's `right` is how many links match before any differs, and its `next` is the chain's link
-  after those, if there is one. Its citation, and that it does arrive, are only tested.
-- A finisher's points are 3 a day, 1 a request, 8 an enquiry and 10 a wrong chain. That the finisher
-  with fewer points is ahead is only tested.
-- Finishers are ahead of everyone else, and links don't reorder them. Once links are shown, the others
-  go by more links, and then by fewer points spent. Turning that order into ranks is only tested.
-- A team's count of links stops at the first that hasn't reached it. That it's given the right day
-  and the right books' lines is only tested.
+### Checked each time a hunt is invented
 
-**Checked each time a hunt is invented** (src/trail.stet)
-- Its chain can be followed from the clue in half the month, by photocopies and the players' own
-  search for each footnote as it's printed. It ends at the quotation's oldest printing. No two
-  editions of a work have a passage on the same page.
-- It's proved that a new catalog has passed these checks, but not that a draw will. One that fails
-  is drawn again. After 20 failures the request gets a 500, and nothing is saved.
+src/trail.stet checks that photocopies and the players' own search lead from the clue to the
+quotation's oldest printing in half the month, and that no two editions of a work have a passage on
+the same page. A catalog that fails is drawn again, and after 20 failures the request gets a 500.
 
-**Only tested**
-- That a seed's first draw passes those checks, and that every edition has a copy.
-- That the text of the replies is enough to win. A test player does it from that alone.
-- That a search treats punctuation as spaces, and that an ungarbled footnote's author, title and
-  imprint find its edition.
-- What a repeated `Idempotency-Key` gets.
-- That a refused request or enquiry costs nothing, and a team is charged once through crashes,
-  retries and races.
-- Which refusal an enquiry gets, and that a rival's list doesn't show it.
-- The statuses and order of the progress, which are also compared with the teams' own lists through
-  months of random play.
-- That a hunt which was stored before there were enquiries opens with the same results, and that an
-  older program's loan can be renewed on the van.
-- Which refusal a renewal gets.
-- That a team which finishes gives up its books.
-- Finding the caller's team.
-- That removing a team changes nobody's points, rank or loans.
-- That a start leaves just the organizer whom it names, and that a replaced one is treated as a
-  trainee on every route of a hunt.
-- That the organizer can pick a trainee by any name that they could join under.
-- That a rival's requests stay hidden, apart from their count and what a team can tell by asking for
-  the same book.
-- That no sequence of requests gets a 500. That search uses catalogs of some 20 editions.
-- The largest hunts, on the built server. test/largest.py has 200 teams, and slow/month.py, which is
-  run by hand, plays all thirty days with as many.
+### Only tested
+
+- A fair request is accepted, a reply shows the right dates, answers and points, and a refusal has the
+  right code and costs nothing. No sequence of requests gets a 500, on catalogs of some 20 editions.
+- A new catalog passes those checks, a search finds what it should, and a player can win from the
+  text of the replies alone.
+- A book's line starts with the catalog's copies, the nearest is sent, and it takes the right number
+  of days. A team that finishes gives up its books.
+- Every wrong chain is counted, and the finisher with fewer points is ahead. The ranks and the
+  progress are right, and a librarian's answer does arrive, with the right citation.
+- Only the organizer publishes the solution. The progress names no edition or page, and a rival's
+  requests and enquiries stay hidden, apart from their count and a shared book's line.
+- A caller acts for their own team, and removing a team changes nobody's points, rank or loans.
+- A start leaves just the organizer whom it names, and names are accepted or refused as given above.
+- Crashes, races and repeated keys charge a team only once, and older programs' data still opens.
+- A hunt of 200 teams works on the built server (test/largest.py). Two scripts are run by hand:
+  slow/month.py plays all thirty days with as many, and slow/readme.py runs the rehearsal above.
+
+Nothing shows that the chain can't be guessed from how long a reply takes, or worked out from the
+catalog's records, which come from the same random seed.
