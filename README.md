@@ -249,7 +249,7 @@ the same page. A catalog that fails is drawn again, and after 20 failures the re
 
 - A fair request is accepted, a reply shows the right dates, answers and points, and a refusal has the
   right code and costs nothing. No sequence of requests gets a 500, on catalogs of some 20 editions.
-- A new catalog passes those checks, a search finds what it should, and a player can win from the
+- A seed's first draw passes those checks, a search finds what it should, and a player can win from the
   text of the replies alone.
 - A book's line starts with the catalog's copies, the nearest is sent, and it takes the right number
   of days. A team that finishes gives up its books.
